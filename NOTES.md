@@ -1,0 +1,14 @@
+# Notes
+
+## Open questions
+- **Who keeps a value's bytes?** The spec doesn't say. Here the package does, beside the record of what's initialized, so that nothing can change one without the other. Plans can't be run on the host's own memory, and layouts are packed, with no C alignment.
+- **Is a type copyable if its uncopyable field is in an inactive case, or in an array of no items?** It's taken to contain that field, so it isn't. A copyable part of it can still be copied.
+- **Does "moved away" have to be told from "never initialized"?** Here both are just empty.
+
+## Rules that must always hold
+1. Every resource that I give to a value is released exactly once, unless I take it back.
+2. A field that was moved away, was never initialized or is in an inactive case is never released, copied or read.
+3. A type that contains an uncopyable field, at any depth, is never copied.
+4. A copy that fails midway leaves the source and all reference counts exactly as they were, and frees only the buffers that it made.
+5. A copy that succeeds has the same contents as its source, with its own buffers and one more reference for each handle.
+6. A call that's refused changes nothing, and asks nothing of my host.
