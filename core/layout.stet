@@ -2,6 +2,8 @@
 // a range of flags. A flag says whether one plain field, one resource or one tag is initialized.
 
 import sha256 { Sha256 }
+import ./listing
+import ./plan { Step }
 
 internal const handle_size = 8
 
@@ -20,11 +22,13 @@ internal data Shape {
 
   // It holds no resources and no tags, so any bytes are a value of it.
   is_plain: Bool,
-
-  // A hash of the whole description. Layouts share their parts, so comparing two of them part by
-  // part could take exponential time.
-  digest: [u8; 32],
+  digest: Digest,
+  steps: List<Step>,
 }
+
+// A hash of a whole description. Layouts share their parts, so comparing two of them part by part
+// could take exponential time.
+internal type Digest = [u8; 32]
 
 internal type Form =
   | plain
@@ -62,6 +66,7 @@ pub fn Layout.plain(size: Size) -> Layout {
     is_copyable: true,
     is_plain: true,
     digest: start_digest("plain", size).digest(),
+    steps: [],
   })
 }
 
@@ -100,6 +105,7 @@ pub fn Layout.record(fields: [(Str, Layout)]) -> Layout fails LayoutError {
     flag_count = checked_size(flag_count + layout.shape.flag_count)
   }
 
+  steps = plan.record_steps(parts.list)
   Layout.of(Shape {
     form: :record(parts),
     size,
@@ -107,6 +113,7 @@ pub fn Layout.record(fields: [(Str, Layout)]) -> Layout fails LayoutError {
     is_copyable: fields.all(field => field.1.is_copyable()),
     is_plain: fields.all(field => field.1.shape.is_plain),
     digest: digest_parts("record", fields),
+    steps,
   })
 }
 
@@ -126,13 +133,18 @@ pub fn Layout.choice(cases: [(Str, Layout)]) -> Layout fails LayoutError {
     flag_count = max(flag_count, layout.shape.flag_count)
   }
 
+  size = checked_size(tag_size + size)
+  flag_count = checked_size(1 + flag_count)
+  digest = digest_parts("choice", cases)
+  steps = plan.choice_steps(parts.list, digest)
   Layout.of(Shape {
     form: :choice(parts),
-    size: checked_size(tag_size + size),
-    flag_count: checked_size(1 + flag_count),
+    size,
+    flag_count,
     is_copyable: cases.all(case => case.1.is_copyable()),
     is_plain: false,
-    digest: digest_parts("choice", cases),
+    digest,
+    steps,
   })
 }
 
@@ -149,6 +161,7 @@ pub fn Layout.array(item: Layout, count: Size) -> Layout fails LayoutError {
     is_copyable: item.is_copyable(),
     is_plain: item.shape.is_plain,
     digest: hash.digest(),
+    steps: plan.array_steps(item, count),
   })
 }
 
@@ -161,6 +174,21 @@ pub fn Layout.is_copyable(self) -> Bool { @shape.is_copyable }
 // Whether the two were described in the same way, names and kinds included.
 pub fn Layout.is_same(self, other: Layout) -> Bool { @shape.digest == other.shape.digest }
 
+// The steps of a copy, one to a line, or none if the layout is uncopyable.
+pub fn Layout.copy_plan(self) -> Text? {
+  if @is_copyable() {
+    "copy {@size()} bytes\n" + listing.text(@shape.steps, :copying)
+  } else {
+    none
+  }
+}
+
+// The steps of a move, which never involves the host.
+pub fn Layout.move_plan(self) -> Text { "move {@size()} bytes\n" }
+
+// The steps of a cleanup, one to a line. Those for parts that are empty are skipped as it runs.
+pub fn Layout.cleanup_plan(self) -> Text { listing.text(@shape.steps, :cleaning_up) }
+
 fn Layout.of(take shape: Shape) -> Layout { Layout { shape: Frozen.of(shape) } }
 
 fn Layout.of_resource(resource: Resource) -> Layout {
@@ -171,6 +199,7 @@ fn Layout.of_resource(resource: Resource) -> Layout {
     is_copyable: resource.ownership != :uncopyable,
     is_plain: false,
     digest: start_digest(resource.ownership.name, resource.kind).digest(),
+    steps: [Step { action: :own(resource) }],
   })
 }
 
@@ -190,7 +219,7 @@ fn start_digest(form: Str, number: Size) -> Sha256 {
   hash
 }
 
-fn digest_parts(form: Str, parts: [(Str, Layout)]) -> [u8; 32] {
+fn digest_parts(form: Str, parts: [(Str, Layout)]) -> Digest {
   var hash = start_digest(form, parts.size)
   for (name, layout) in parts {
     hash.add(u64(name.size).le_bytes())
