@@ -6,6 +6,9 @@
 pub module
 
 import ./core/layout
+import ./core/place
 
 pub type Layout = layout.Layout
 pub type LayoutError = layout.LayoutError
+pub type Place = place.Place
+pub type NoSuchPart = place.NoSuchPart

@@ -3,6 +3,7 @@
 
 import sha256 { Sha256 }
 import ./listing
+import ./place { NoSuchPart, Place }
 import ./plan { Step }
 
 internal const handle_size = 8
@@ -173,6 +174,10 @@ pub fn Layout.is_copyable(self) -> Bool { @shape.is_copyable }
 
 // Whether the two were described in the same way, names and kinds included.
 pub fn Layout.is_same(self, other: Layout) -> Bool { @shape.digest == other.shape.digest }
+
+// Finds a part by a path of fields, cases and items, such as "rows.3.cell.text". With no path, it's
+// the whole value.
+pub fn Layout.place(self, path: Str = "") -> Place fails NoSuchPart { place.find(self, path) }
 
 // The steps of a copy, one to a line, or none if the layout is uncopyable.
 pub fn Layout.copy_plan(self) -> Text? {

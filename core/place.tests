@@ -1,0 +1,32 @@
+fn sample() -> Layout {
+  pair = Layout.record([("key", Layout.plain(2)), ("text", Layout.buffer())])
+  cell = Layout.choice([("nil", Layout.plain(0)), ("pair", pair)])
+  Layout.record([("a.b", Layout.plain(1)), ("cells", Layout.array(cell, 3))])
+}
+
+test "a path goes through fields, items and cases" {
+  text = sample().place("cells.2.pair.text")
+  expect text.layout.is_same(Layout.buffer())
+  expect text.at == 1 + 2 * 14 + 4 + 2 and text.flag == 1 + 2 * 3 + 1 + 1
+  expect text.conditions == [Condition { at: 29, flag: 7, end_flag: 10, tag: 1 }]
+  expect not text.is_case and sample().place("cells.2.pair").is_case
+}
+
+test "a place can also be reached a step at a time" {
+  whole = sample().place()
+  expect whole.layout.is_same(sample())
+  expect whole.part("cells").item(1).part("pair") == sample().place("cells.1.pair")
+  expect whole.part("a.b").layout.size() == 1
+}
+
+test "a part that isn't there is named in the failure" {
+  expect sample().place("cels.0") fails NoSuchPart { name: "cels" }
+  expect sample().place("cells.0.nill") fails NoSuchPart { name: "nill" }
+  expect sample().place("cells.0.pair.key.x") fails NoSuchPart { name: "x" }
+  expect sample().place("cells.") fails NoSuchPart { name: "" }
+  expect sample().place().item(0) fails NoSuchPart { name: "0" }
+
+  index = each(-1, 3, Int.max_value())
+  expect sample().place("cells.{index}") fails NoSuchPart { name: "{index}" }
+  expect sample().place("cells").item(index) fails NoSuchPart { name: "{index}" }
+}
