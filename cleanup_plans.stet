@@ -5,10 +5,16 @@
 
 pub module
 
+import ./core/host
 import ./core/layout
 import ./core/place
+import ./core/value
 
 pub type Layout = layout.Layout
 pub type LayoutError = layout.LayoutError
 pub type Place = place.Place
 pub type NoSuchPart = place.NoSuchPart
+pub type Value = value.Value
+pub type Status = value.Status
+pub type Refusal = value.Refusal
+pub trait Host = host.Host

@@ -1,0 +1,170 @@
+// A value's bytes, and the flags that say which of its parts are initialized.
+//
+// The flags are kept so that a part is whole just when all of its flags are set, and empty just
+// when none is. For that, selecting a case also sets the flags that only longer cases would use.
+// The bytes of an empty part mean nothing, and may still hold handles that it no longer owns.
+
+import ./flags { Flags }
+import ./host { Host }
+import ./layout { Layout }
+import ./place { Condition, Place }
+import ./run
+
+// It can't be dropped or duplicated. The only way to end one is `clean_up`.
+pub unique type Value { pub readonly layout: Layout, bytes: List<u8>, flags: Flags } must finish
+
+// A part that has no bytes is always whole, and can still be stored to. A choice that has a case
+// selected is at least partial.
+pub type Status = whole | partial | empty | inactive
+
+// Why a call did nothing.
+pub table Refusal | reason: Str {
+  foreign_place   | "the place belongs to another layout"
+  inactive        | "the place is in a case that isn't active"
+  not_whole       | "something in the place was moved away or never initialized"
+  occupied        | "the place isn't empty"
+  not_plain       | "the place holds resources or tags"
+  not_resource    | "the place isn't a resource"
+  not_choice      | "the place isn't a choice"
+  not_case        | "the place isn't a case of a choice"
+  wrong_size      | "the bytes aren't the size of the place"
+}
+
+Refusal is Shown {
+  fn text(self) -> Text { @reason }
+}
+
+// A value with nothing initialized.
+pub fn Value.new(layout: Layout) -> Value {
+  Value {
+    layout,
+    bytes: List.filled(layout.size(), u8(0)),
+    flags: Flags.new(layout.shape.flag_count),
+  }
+}
+
+// Releases all that the value still owns, and ends it.
+pub fn Value.clean_up<H: Host>(take self, edit host: H) {
+  Value { layout, bytes, flags } = take self
+  var own_bytes = take bytes
+  run.release(Place.whole(layout), edit own_bytes, edit host, flag => flags.has(flag))
+}
+
+// Lends `body` a new value, and cleans it up whether `body` returns or fails.
+pub fn Value.scoped<H: Host, R: Owned, E>(
+  layout: Layout,
+  edit host: H,
+  body: fn(edit Value, edit H) -> R fails E,
+) -> R fails E {
+  var value = Value.new(layout)
+  answer = body(edit value, edit host) catch problem {
+    value.clean_up(edit host)
+    fail problem
+  }
+
+  value.clean_up(edit host)
+  answer
+}
+
+pub fn Value.status(self, place: Place) -> Status fails Refusal {
+  if place.root != @layout.shape.digest { fail :foreign_place }
+  if not @meets(place.conditions) { return :inactive }
+  if @is_whole(place) { :whole } else if @is_empty(place) { :empty } else { :partial }
+}
+
+// Releases whatever the place still owns, and leaves it empty.
+pub fn Value.clear<H: Host>(edit self, place: Place, edit host: H) fails Refusal {
+  @check_active(place)
+  run.release(place, edit @bytes, edit host, flag => @flags.has(flag))
+  @mark(place, false)
+}
+
+// Initializes or overwrites a place that holds only plain bytes, even in a record or an array.
+pub fn Value.write(edit self, place: Place, bytes: [u8]) fails Refusal {
+  if not place.layout.shape.is_plain { fail :not_plain }
+  if bytes.size != place.layout.size() { fail :wrong_size }
+  @check_active(place)
+  @bytes[place.at..place.end()].copy_from(bytes)
+  @mark(place, true)
+}
+
+pub fn Value.read(self, place: Place) -> [u8] fails Refusal {
+  from self
+
+  if not place.layout.shape.is_plain { fail :not_plain }
+  @check_whole(place)
+  @bytes[place.at..place.end()]
+}
+
+// Gives the value a resource to own. If that's refused, the resource is still yours.
+pub fn Value.put_handle(edit self, place: Place, handle: u64) fails Refusal {
+  if place.layout.shape.form is not :resource(_) { fail :not_resource }
+  @check_empty(place)
+  @bytes.store_le64(place.at, handle)
+  @mark(place, true)
+}
+
+// Shows a resource, which the value goes on owning.
+pub fn Value.handle(self, place: Place) -> u64 fails Refusal {
+  if place.layout.shape.form is not :resource(_) { fail :not_resource }
+  @check_whole(place)
+  @bytes.load_le64(place.at)
+}
+
+// Moves a resource out of the value. It's then yours to release.
+pub fn Value.take_handle(edit self, place: Place) -> u64 fails Refusal {
+  handle = @handle(place)
+  @mark(place, false)
+  handle
+}
+
+// Makes a case active, with nothing in it yet. Its choice has to be empty, so `clear` that first to
+// change cases.
+pub fn Value.select(edit self, case: Place) fails Refusal {
+  if not case.is_case { fail :not_case }
+  if case.root != @layout.shape.digest { fail :foreign_place }
+
+  last = case.conditions.size - 1
+  choice = case.conditions[last]
+  if not @meets(case.conditions[..last]) { fail :inactive }
+  if @flags.has(choice.flag) { fail :occupied }
+  @bytes.store_le32(choice.at, choice.tag)
+  @flags.fill(choice.flag, case.flag, true)
+  @flags.fill(case.end_flag(), choice.end_flag, true)
+}
+
+// The position of a choice's active case, counting from 0, or none if the choice is empty.
+pub fn Value.selected(self, choice: Place) -> Int? fails Refusal {
+  if choice.layout.shape.form is not :choice(_) { fail :not_choice }
+  @check_active(choice)
+  if @flags.has(choice.flag) { Int(@bytes.load_le32(choice.at)) } else { none }
+}
+
+fn Value.meets(self, conditions: [Condition]) -> Bool {
+  conditions.all(choice => @flags.has(choice.flag) and @bytes.load_le32(choice.at) == choice.tag)
+}
+
+fn Value.is_whole(self, place: Place) -> Bool { @flags.are_all(place.flag, place.end_flag(), true) }
+
+fn Value.is_empty(self, place: Place) -> Bool {
+  @flags.are_all(place.flag, place.end_flag(), false)
+}
+
+fn Value.mark(edit self, place: Place, is_whole: Bool) {
+  @flags.fill(place.flag, place.end_flag(), is_whole)
+}
+
+fn Value.check_active(self, place: Place) fails Refusal {
+  if place.root != @layout.shape.digest { fail :foreign_place }
+  if not @meets(place.conditions) { fail :inactive }
+}
+
+fn Value.check_whole(self, place: Place) fails Refusal {
+  @check_active(place)
+  if not @is_whole(place) { fail :not_whole }
+}
+
+fn Value.check_empty(self, place: Place) fails Refusal {
+  @check_active(place)
+  if not @is_empty(place) { fail :occupied }
+}
