@@ -27,6 +27,7 @@ pub table Refusal | reason: Str {
   not_resource    | "the place isn't a resource"
   not_choice      | "the place isn't a choice"
   not_case        | "the place isn't a case of a choice"
+  wrong_layout    | "the two places have different layouts"
   wrong_size      | "the bytes aren't the size of the place"
 }
 
@@ -138,6 +139,29 @@ pub fn Value.selected(self, choice: Place) -> Int? fails Refusal {
   if choice.layout.shape.form is not :choice(_) { fail :not_choice }
   @check_active(choice)
   if @flags.has(choice.flag) { Int(@bytes.load_le32(choice.at)) } else { none }
+}
+
+// Moves a whole part of `source` to an empty place in this value, and leaves that part empty.
+pub fn Value.move_from(edit self, target: Place, edit source: Value, part: Place) fails Refusal {
+  check_transfer(self, target, source, part)
+  @bytes[target.at..target.end()].copy_from(source.bytes[part.at..part.end()])
+  source.mark(part, false)
+  @mark(target, true)
+}
+
+// Like `move_from`, between two places of one value.
+pub fn Value.move_within(edit self, target: Place, part: Place) fails Refusal {
+  check_transfer(self, target, self, part)
+  @bytes.copy_items(part.at, target.at, part.layout.size())
+  @mark(part, false)
+  @mark(target, true)
+}
+
+// A whole part and an empty one can't overlap, unless they have no bytes.
+fn check_transfer(receiver: Value, target: Place, source: Value, part: Place) fails Refusal {
+  if not target.layout.is_same(part.layout) { fail :wrong_layout }
+  source.check_whole(part)
+  receiver.check_empty(target)
 }
 
 fn Value.meets(self, conditions: [Condition]) -> Bool {
