@@ -5,6 +5,30 @@ import ./layout { Resource }
 import ./place { Place }
 import ./plan { Step }
 
+// Turns a place's bytes, which were just copied from a whole part, into an owner of its own. If the
+// host fails, this releases what it acquired, and the bytes own nothing.
+internal fn acquire<H: Host>(place: Place, edit bytes: [u8], edit host: H) fails H.Failure {
+  var reached: Size = 0
+  walk(
+    place,
+    edit bytes,
+    _ => true,
+    (resource, edit slot, flag) => {
+      reached = flag
+      handle = slot.load_le64(0)
+      match resource.ownership {
+        :buffer => slot.store_le64(0, host.clone_buffer(resource.kind, handle))
+        :counted => host.retain(resource.kind, handle)
+        :uncopyable => panic("a copyable layout has no uncopyable step")
+      }
+    },
+  ) catch problem {
+    // The handles from `reached` on are still the source's.
+    release(place, edit bytes, edit host, flag => flag < reached)
+    fail problem
+  }
+}
+
 // Releases each resource in the place whose flag `is_live` accepts.
 internal fn release<H: Host>(
   place: Place,

@@ -23,6 +23,7 @@ pub table Refusal | reason: Str {
   inactive        | "the place is in a case that isn't active"
   not_whole       | "something in the place was moved away or never initialized"
   occupied        | "the place isn't empty"
+  uncopyable      | "the place contains an uncopyable field"
   not_plain       | "the place holds resources or tags"
   not_resource    | "the place isn't a resource"
   not_choice      | "the place isn't a choice"
@@ -154,6 +155,38 @@ pub fn Value.move_within(edit self, target: Place, part: Place) fails Refusal {
   check_transfer(self, target, self, part)
   @bytes.copy_items(part.at, target.at, part.layout.size())
   @mark(part, false)
+  @mark(target, true)
+}
+
+// Returns a copy of a whole value. If the host fails, what the copy had acquired is released.
+pub fn Value.clone<H: Host>(self, edit host: H) -> Value fails Refusal | H.Failure {
+  if not @layout.is_copyable() { fail :uncopyable }
+  whole = Place.whole(@layout)
+  if not @is_whole(whole) { fail :not_whole }
+
+  var bytes = copy @bytes
+  run.acquire(whole, edit bytes, edit host)
+  Value { layout: @layout, bytes, flags: @flags }
+}
+
+// Copies a whole part of `source` to an empty place in this value. If the host fails, what the copy
+// had acquired is released, and the place is still empty.
+pub fn Value.copy_from<H: Host>(edit self, target: Place, source: Value, part: Place, edit host: H)
+    fails Refusal | H.Failure {
+  if not part.layout.is_copyable() { fail :uncopyable }
+  check_transfer(self, target, source, part)
+  @bytes[target.at..target.end()].copy_from(source.bytes[part.at..part.end()])
+  run.acquire(target, edit @bytes, edit host)
+  @mark(target, true)
+}
+
+// Like `copy_from`, between two places of one value.
+pub fn Value.copy_within<H: Host>(edit self, target: Place, part: Place, edit host: H)
+    fails Refusal | H.Failure {
+  if not part.layout.is_copyable() { fail :uncopyable }
+  check_transfer(self, target, self, part)
+  @bytes.copy_items(part.at, target.at, part.layout.size())
+  run.acquire(target, edit @bytes, edit host)
   @mark(target, true)
 }
 

@@ -1,0 +1,102 @@
+import cleanup_plans { Exhausted, FakeHost, Layout, Value }
+import ./samples { at, letter, with_letter }
+
+fn clone_and_clean_up(value: Value, edit host: FakeHost) {
+  value.clone(edit host).clean_up(edit host)
+}
+
+test "a copy has its own buffers, and shares the counted handles" {
+  fake = with_letter((edit value, edit outer_host) => {
+    Value.scoped(letter(), edit outer_host, (edit twin, edit host) => {
+      twin.copy_from(at(), value, at(), edit host)
+      expect host.calls == ["clone_buffer 0", "retain 1", "clone_buffer 2", "retain 3"]
+      expect twin.read(at("id")) == [7, 9] and twin.status(at()) == :whole
+      expect twin.handle(at("subject")) == 4 and value.handle(at("subject")) == 0
+      expect twin.handle(at("body.link.page")) == 3 and host.live[3].count == 2
+    })
+  })
+
+  expect fake.live.is_empty()
+}
+
+test "a copy that fails midway releases only what it acquired" {
+  fake = with_letter((edit value, edit host) => {
+    host.budget = 2
+    expect clone_and_clean_up(value, edit host) fails Exhausted {}
+    expect host.calls
+      == ["clone_buffer 0", "retain 1", "clone_buffer 2", "free_buffer 4", "release 1"]
+  })
+
+  expect fake.live.is_empty()
+}
+
+test "wherever a copy fails, the source and the counts are as they were" {
+  budget = each(0..4)
+  fake = with_letter((edit value, edit outer_host) => {
+    Value.scoped(letter(), edit outer_host, (edit twin, edit host) => {
+      before = copy host.live
+      host.budget = budget
+      expect twin.copy_from(at(), value, at(), edit host) fails Exhausted {}
+      expect host.live == before and twin.status(at()) == :empty
+      expect value.status(at()) == :whole and value.handle(at("subject")) == 0
+    })
+  })
+
+  expect fake.live.is_empty()
+}
+
+test "a value with a hole can't be copied, but its whole parts can" {
+  fake = with_letter((edit value, edit host) => {
+    value.clear(at("subject"), edit host)
+    expect clone_and_clean_up(value, edit host) fails :not_whole
+    value.copy_within(at("subject"), at("body.link.title"), edit host)
+    expect value.handle(at("subject")) == 4
+    clone_and_clean_up(value, edit host)
+  })
+
+  expect fake.live.is_empty()
+}
+
+test "an uncopyable field stops a copy, even in a case that isn't active" {
+  source = Layout.choice([("text", Layout.buffer()), ("file", Layout.uncopyable())])
+  pair = Layout.array(source, 2)
+  var fake = FakeHost {}
+  Value.scoped(pair, edit fake, (edit value, edit host) => {
+    value.select(pair.place("0.text"))
+    value.put_handle(pair.place("0.text"), host.make(:buffer))
+    expect value.copy_within(pair.place("1"), pair.place("0"), edit host) fails :uncopyable
+
+    value.select(pair.place("1.text"))
+    value.copy_within(pair.place("1.text"), pair.place("0.text"), edit host)
+    expect clone_and_clean_up(value, edit host) fails :uncopyable
+  })
+
+  expect fake.calls == ["clone_buffer 0", "free_buffer 0", "free_buffer 1"]
+}
+
+test "a failed copy is undone through thousands of levels of nesting" {
+  depth = 2000
+  var layout = Layout.buffer()
+  for _ in 0..depth {
+    layout =
+      Layout.record([("next", Layout.choice([("more", layout)])), ("item", Layout.counted())])
+  }
+
+  var fake = FakeHost {}
+  Value.scoped(layout, edit fake, (edit value, edit host) => {
+    var place = layout.place()
+    for _ in 0..depth {
+      value.put_handle(place.part("item"), host.make(:counted))
+      place = place.part("next").part("more")
+      value.select(place)
+    }
+
+    value.put_handle(place, host.make(:buffer))
+    before = copy host.live
+    host.budget = depth
+    expect clone_and_clean_up(value, edit host) fails Exhausted {}
+    expect host.live == before
+  })
+
+  expect fake.live.is_empty()
+}
