@@ -82,6 +82,9 @@ test "a handle or a tag can't be overwritten, forged or reached through the wron
     expect value.selected(at("id")) fails :not_choice
     expect value.take_handle(Layout.buffer(1).place()) fails :foreign_place
     expect value.clear(Layout.buffer(1).place(), edit host) fails :foreign_place
+    expect value.status(Layout.buffer(1).place()) fails :foreign_place
+    expect value.select(at("body").layout.place("text")) fails :foreign_place
+    expect value.take_handle(at("id")) fails :not_resource
     expect host.calls.is_empty()
   })
 

@@ -1,0 +1,265 @@
+// Runs the same random calls on two real values and on the model, for random layouts.
+
+import cleanup_plans { Exhausted, FakeHost, Layout, Ownership, Place, Refusal, Value }
+import random { Rng }
+import ./model { Cell, Kind, Model, Trail }
+
+// Few kinds and repeated parts make it likely that steps merge.
+fn random_kind(edit rng: Rng, depth: Int, may_be_uncopyable: Bool) -> Kind {
+  if depth == 0 or rng.below(5) == 0 {
+    return match rng.below(8) {
+      0..=1 => :plain(rng.below(3) * 4)
+      2..=4 => :resource(:buffer, u32(rng.below(2)))
+      5 if may_be_uncopyable => :resource(:uncopyable, 0)
+      else => :resource(:counted, 0)
+    }
+  }
+
+  form = rng.below(4)
+  if form == 0 {
+    return :array(random_kind(edit rng, depth - 1, may_be_uncopyable), rng.below(4))
+  }
+
+  var parts = List<Kind>()
+  for _ in 0..rng.below(if depth == 1 and form > 1 { 14 } else { 4 }) {
+    repeated = if rng.below(3) == 0 { rng.choice(parts) } else { none }
+    parts.push(repeated else random_kind(edit rng, depth - 1, may_be_uncopyable))
+  }
+
+  if form == 1 { :choice(parts) } else { :record(parts) }
+}
+
+fn layout_of(kind: Kind) -> Layout {
+  parts = kind.parts()
+  names = List.filled_by(parts.size, i => "{i}")
+  named = List.filled_by(parts.size, i => (names[i][..], layout_of(parts[i])))
+  match kind {
+    :plain(size) => Layout.plain(size)
+    :resource(:buffer, number) => Layout.buffer(number)
+    :resource(:counted, number) => Layout.counted(number)
+    :resource(:uncopyable, number) => Layout.uncopyable(number)
+    :record(_) => Layout.record(named)
+    :choice(_) => Layout.choice(named)
+    :array(item, count) => Layout.array(layout_of(item), count)
+  }
+}
+
+// A part of one of the two values. The model's root is an array of both, so a trail starts with
+// the value's number.
+data Site { trail: Trail, kind: Kind, place: Place }
+
+fn add_sites(edit sites: List<Site>, site: Site) {
+  sites.push(site)
+  for i, kind in site.kind.parts() {
+    add_sites(edit sites, Site { trail: site.trail + [i], kind, place: site.place.part("{i}") })
+  }
+}
+
+unique type World {
+  values: List<Value>,
+  host: FakeHost = FakeHost {},
+  model: Model,
+  model_host: FakeHost = FakeHost {},
+
+  // Handles that were taken out, or that a value refused.
+  loose: List<u64> = [],
+}
+
+type Outcome = done | refused(Refusal) | exhausted
+
+fn outcome(call: fn() fails Refusal | Exhausted) -> Outcome {
+  call() catch problem {
+    return match problem {
+      Refusal(refusal) => :refused(refusal)
+      Exhausted(_) => :exhausted
+    }
+  }
+
+  :done
+}
+
+// Initializes a part, as far as what's already there allows.
+fn World.fill(edit self, site: Site, edit rng: Rng) {
+  edit value = @values[site.trail[0]]
+  parts = site.kind.parts()
+  var entered = List.filled_by(parts.size, i => i)
+  match site.kind {
+    :plain(size) => {
+      bytes = List.filled_by(size, _ => u8(rng.below(256)))
+      expect outcome(() => value.write(site.place, bytes))
+        == outcome(() => @model.store(site.trail, :bytes(bytes)))
+    }
+    :resource(ownership, kind) => {
+      handle = @host.make(ownership, kind)
+      expect @model_host.make(ownership, kind) == handle
+      ending = outcome(() => value.put_handle(site.place, handle))
+      expect ending == outcome(() => @model.store(site.trail, :handle(ownership, kind, handle)))
+      if ending != :done { @loose.push(handle) }
+    }
+    :choice(_) => if not parts.is_empty() {
+      case = rng.below(parts.size)
+      entered = [case]
+      place = site.place.part("{case}")
+      expect outcome(() => value.select(place))
+        == outcome(() => @model.store(site.trail, :tag(case)))
+    }
+    :record(_) | :array(_, _) => {}
+  }
+
+  for i in entered {
+    @fill(Site { trail: site.trail + [i], kind: parts[i], place: site.place.part("{i}") }, edit rng)
+  }
+}
+
+fn World.take_handle(edit self, site: Site) {
+  var taken = List<u64>()
+  expect outcome(() => @loose.push(@values[site.trail[0]].take_handle(site.place)))
+    == outcome(() => taken.push(@model.take_handle(site.trail)))
+
+  expect @loose.last_items(taken.size) == taken
+}
+
+fn World.clear(edit self, site: Site) {
+  expect outcome(() => @values[site.trail[0]].clear(site.place, edit @host))
+    == outcome(() => @model.clear(site.trail, edit @model_host))
+}
+
+fn World.move_part(edit self, target: Site, source: Site) {
+  (to, from) = (target.trail[0], source.trail[0])
+  ending = outcome(() => if to == from {
+    @values[to].move_within(target.place, source.place)
+  } else {
+    @values.edit_two(
+      to,
+      from,
+      (receiver, giver) => receiver.move_from(target.place, edit giver, source.place),
+    )
+  })
+
+  expect ending == outcome(() => @model.move_part(target.trail, source.trail))
+}
+
+fn World.copy_part(edit self, target: Site, source: Site) {
+  (to, from) = (target.trail[0], source.trail[0])
+  before = copy @host.live
+  ending = outcome(() => if to == from {
+    @values[to].copy_within(target.place, source.place, edit @host)
+  } else {
+    @values.edit_two(
+      to,
+      from,
+      (receiver, giver) => receiver.copy_from(target.place, giver, source.place, edit @host),
+    )
+  })
+
+  expect ending == outcome(() => @model.copy_part(target.trail, source.trail, edit @model_host))
+  if ending != :done { expect @host.live == before }
+}
+
+// Replaces the second value with a clone of the first.
+fn World.clone(edit self, second: Site) {
+  @clear(second)
+  ending = outcome(() => {
+    twin = @values[0].clone(edit @host)
+    replace(edit @values[1], twin).clean_up(edit @host)
+  })
+
+  expect ending == outcome(() => @model.copy_part([1], [0], edit @model_host))
+}
+
+fn World.check(edit self, sites: [Site]) {
+  expect @host == @model_host
+  @host.calls.clear()
+  @model_host.calls.clear()
+
+  // Each reference that the host has counted is held in exactly one spot.
+  var held = Map<u64, Int>()
+  for handle in @loose { held.increment(handle) }
+  for site in sites {
+    status = @values[site.trail[0]].status(site.place)
+    expect status == @model.status(site.trail)
+    if status == :inactive { continue }
+
+    cell = cell_at(@values[site.trail[0]], site)
+    expect cell == @model.cells.get(site.trail)
+    if cell is some(:handle(_, _, handle)) { held.increment(handle) }
+  }
+
+  expect held == Map.of_pairs(@host.live.map((handle, resource) => (handle, resource.count)))
+}
+
+fn cell_at(value: Value, site: Site) -> Cell? {
+  is_whole = value.status(site.place) == :whole
+  match site.kind {
+    :plain(size) if is_whole and size > 0 => :bytes(value.read(site.place))
+    :resource(ownership, kind) if is_whole => :handle(ownership, kind, value.handle(site.place))
+    :choice(_) => :tag(try value.selected(site.place))
+    else => none
+  }
+}
+
+// Prefers sites near the top, which are few but have the most to do.
+fn pick(sites: [Site], edit rng: Rng) -> Site {
+  depth = 1 + rng.below(6)
+  near = sites.filter(site => site.trail.size <= depth)
+  rng.choice(if near.is_empty() { sites } else { near[..] }) else panic("there are sites")
+}
+
+fn World.take_turn(edit self, sites: [Site], edit rng: Rng) {
+  source = pick(sites, edit rng)
+  alike = sites.filter(site => site.kind == source.kind)
+  target = pick(if rng.below(10) == 0 { sites } else { alike[..] }, edit rng)
+  @host.budget = if rng.below(2) == 0 { rng.below(12) } else { none }
+  @model_host.budget = @host.budget
+
+  action = rng.below(10)
+  if action >= 4 {
+    // Without these, nearly every transfer would be refused.
+    if rng.below(4) > 0 {
+      @clear(source)
+      @fill(source, edit rng)
+    }
+
+    if rng.below(4) > 0 and target.trail != source.trail { @clear(target) }
+  }
+
+  match action {
+    0..=1 => @fill(source, edit rng)
+    2 => @clear(source)
+    3 => if rng.choice(sites.filter(site => site.kind is :resource(_, _))) is some(site) {
+      @take_handle(site)
+    }
+    4..=5 => @move_part(target, source)
+    6..=8 => @copy_part(target, source)
+    else => @clone(sites[sites.size / 2])
+  }
+}
+
+fn run_world(seed: u64) {
+  var rng = random.new(seed)
+  item = random_kind(edit rng, 3, may_be_uncopyable: rng.below(4) == 0)
+  kind = Kind.record([item, :array(item, 2)])
+  layout = layout_of(kind)
+  var sites = List<Site>()
+  for number in 0..2 {
+    add_sites(edit sites, Site { trail: [number], kind, place: layout.place() })
+  }
+
+  var world = World {
+    values: [Value.new(layout), Value.new(layout)],
+    model: Model { root: :array(kind, 2) },
+  }
+
+  for _ in 0..20 {
+    world.take_turn(sites, edit rng) catch problem { panic("a turn failed: {problem}") }
+    world.check(sites) catch problem { panic("a check failed: {problem}") }
+  }
+
+  for value in take world.values { value.clean_up(edit world.host) }
+  expect world.host.live.values().sum(resource => resource.count) == world.loose.size
+}
+
+test "values agree with the model, and no resource is lost or released twice" (seed: u64) {
+  set_time_limit(120s)
+  run_world(seed)
+}

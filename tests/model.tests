@@ -1,0 +1,127 @@
+// A slow and obvious version of the package, with no bytes, flags or plans. It keeps a map from the
+// path of each initialized leaf or tag to what's there.
+
+import cleanup_plans { FakeHost, Host, Ownership, Refusal, Status }
+
+pub type Kind =
+  | plain(Size)
+  | resource(Ownership, u32)
+  | record(List<Kind>)
+  | choice(List<Kind>)
+  | array(Kind, Size)
+
+// The positions of the fields, cases and items on the way to a part.
+pub type Trail = List<Int>
+pub type Cell = bytes(List<u8>) | handle(Ownership, u32, u64) | tag(Int)
+pub data Model { root: Kind, cells: Map<Trail, Cell> = Map() }
+
+pub fn Kind.parts(self) -> List<Kind> {
+  match self {
+    :plain(_) | :resource(_, _) => []
+    :record(parts) | :choice(parts) => parts
+    :array(item, count) => List.filled(count, item)
+  }
+}
+
+pub fn Kind.at(self, trail: [Int]) -> Kind {
+  if trail.is_empty() { self } else { @parts()[trail[0]].at(trail[1..]) }
+}
+
+fn Kind.has_uncopyable(self) -> Bool {
+  if self is :array(item, _) { return item.has_uncopyable() }
+  self is :resource(:uncopyable, _) or @parts().any(part => part.has_uncopyable())
+}
+
+pub fn Model.status(self, trail: Trail) -> Status {
+  if not @is_active(trail) { return :inactive }
+  if @is_whole(trail) { :whole } else if @inside(trail).is_empty() { :empty } else { :partial }
+}
+
+pub fn Model.store(edit self, trail: Trail, cell: Cell) fails Refusal {
+  if not @is_active(trail) { fail :inactive }
+  if cell is not :bytes(_) and @cells.has(trail) { fail :occupied }
+  if cell != :bytes([]) { @cells[trail] = cell }
+}
+
+pub fn Model.take_handle(edit self, trail: Trail) -> u64 fails Refusal {
+  if not @is_active(trail) { fail :inactive }
+  some(:handle(_, _, handle)) = @cells.swap_remove(trail) else fail :not_whole
+  handle
+}
+
+pub fn Model.clear(edit self, trail: Trail, edit host: FakeHost) fails Refusal {
+  if not @is_active(trail) { fail :inactive }
+  for key in @inside(trail) {
+    release(@cells.swap_remove(key) else panic("it's a key"), edit host)
+  }
+}
+
+pub fn Model.move_part(edit self, target: Trail, source: Trail) fails Refusal {
+  @check_transfer(target, source)
+  for key in @inside(source) {
+    @cells[target + key[source.size..]] = @cells.swap_remove(key) else panic("it's a key")
+  }
+}
+
+pub fn Model.copy_part(edit self, target: Trail, source: Trail, edit host: FakeHost) {
+  if @root.at(source).has_uncopyable() { fail Refusal.uncopyable }
+  @check_transfer(target, source)
+  for key in @inside(source) {
+    @cells[target + key[source.size..]] = acquire(@cells[key], edit host) catch problem {
+      @clear(target, edit host)
+      fail problem
+    }
+  }
+}
+
+fn Model.check_transfer(self, target: Trail, source: Trail) fails Refusal {
+  if @root.at(target) != @root.at(source) { fail :wrong_layout }
+  if not @is_active(source) { fail :inactive }
+  if not @is_whole(source) { fail :not_whole }
+  if not @is_active(target) { fail :inactive }
+  if not @inside(target).is_empty() { fail :occupied }
+}
+
+fn Model.is_active(self, trail: Trail) -> Bool {
+  for depth, position in trail {
+    outer = trail[..depth]
+    if @root.at(outer) is :choice(_) and @cells.get(outer) != Cell.tag(position) { return false }
+  }
+
+  true
+}
+
+fn Model.is_whole(self, trail: Trail) -> Bool {
+  kind = @root.at(trail)
+  match kind {
+    :plain(0) => true
+    :plain(_) | :resource(_, _) => @cells.has(trail)
+    :choice(_) => @cells.get(trail) is some(:tag(case)) and @is_whole(trail + [case])
+    :record(_) | :array(_, _) =>
+      List.filled_by(kind.parts().size, i => trail + [i]).all(part => @is_whole(part))
+  }
+}
+
+// What's initialized in a part, in the order that it was described.
+fn Model.inside(self, trail: Trail) -> List<Trail> {
+  @cells.keys().filter(key => key.first_items(trail.size) == trail).sorted()
+}
+
+fn acquire(cell: Cell, edit host: FakeHost) -> Cell {
+  match cell {
+    :handle(:buffer, kind, handle) => return :handle(:buffer, kind, host.clone_buffer(kind, handle))
+    :handle(_, kind, handle) => host.retain(kind, handle)
+    :bytes(_) | :tag(_) => {}
+  }
+
+  cell
+}
+
+fn release(cell: Cell, edit host: FakeHost) {
+  match cell {
+    :handle(:buffer, kind, handle) => host.free_buffer(kind, handle)
+    :handle(:counted, kind, handle) => host.release(kind, handle)
+    :handle(:uncopyable, kind, handle) => host.destroy(kind, handle)
+    :bytes(_) | :tag(_) => {}
+  }
+}
