@@ -26,10 +26,8 @@ NoSuchPart is Shown {
   fn text(self) -> Text { "there's no field, case or item \"{@name}\"" }
 }
 
-internal fn Place.whole(root: Layout) -> Place { Place { root: root.shape.digest, layout: root } }
-
 internal fn find(root: Layout, path: Str) -> Place fails NoSuchPart {
-  var place = Place.whole(root)
+  var place = Place { root: root.shape.digest, layout: root }
   if path.is_empty() { return place }
   for name in path.split('.') { place.enter(name) }
   place

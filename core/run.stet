@@ -2,15 +2,18 @@
 
 import ./host { Host }
 import ./layout { Resource }
-import ./place { Place }
 import ./plan { Step }
 
-// Turns a place's bytes, which were just copied from a whole part, into an owner of its own. If the
+// What's left of one plan: its steps, where they count from, and how many times the first of them
+// has been done.
+internal data Frame { steps: [Step], at: Size = 0, flag: Size = 0, done: Size = 0 }
+
+// Turns a part's bytes, which were just copied from a whole one, into an owner of its own. If the
 // host fails, this releases what it acquired, and the bytes own nothing.
-internal fn acquire<H: Host>(place: Place, edit bytes: [u8], edit host: H) fails H.Failure {
+internal fn acquire<H: Host>(part: Frame, edit bytes: [u8], edit host: H) fails H.Failure {
   var reached: Size = 0
   walk(
-    place,
+    part,
     edit bytes,
     _ => true,
     (resource, edit slot, flag) => {
@@ -24,19 +27,19 @@ internal fn acquire<H: Host>(place: Place, edit bytes: [u8], edit host: H) fails
     },
   ) catch problem {
     // The handles from `reached` on are still the source's.
-    release(place, edit bytes, edit host, flag => flag < reached)
+    release(part, edit bytes, edit host, flag => flag < reached)
     fail problem
   }
 }
 
-// Releases each resource in the place whose flag `is_live` accepts.
+// Releases each resource in the part whose flag `is_live` accepts.
 internal fn release<H: Host>(
-  place: Place,
+  part: Frame,
   edit bytes: [u8],
   edit host: H,
   is_live: fn(Size) -> Bool,
 ) {
-  walk(place, edit bytes, is_live, (resource, edit slot, _) => {
+  walk(part, edit bytes, is_live, (resource, edit slot, _) => {
     handle = slot.load_le64(0)
     match resource.ownership {
       :buffer => host.free_buffer(resource.kind, handle)
@@ -46,24 +49,24 @@ internal fn release<H: Host>(
   })
 }
 
-// What's left of one plan: its steps, where they count from, and how many times the first of them
-// has been done.
-type Frame { steps: [Step], at: Size, flag: Size, done: Size = 0 }
-
-// Visits each live resource in the place, with its bytes and its flag, in the order of the flags.
+// Visits each live resource in the frame, with its bytes and its flag, in the order of the flags.
 // A tag is only read if it's live, and only its own case is entered.
 //
-// It keeps its own stack, so that layouts can nest to any depth.
-fn walk<E>(
-  place: Place,
+// It keeps its own stack, so that layouts can nest to any depth. A nested plan that has only
+// resources is run on the spot, so most layouts never allocate that stack.
+inline fn walk<E>(
+  start: Frame,
   edit bytes: [u8],
   is_live: fn(Size) -> Bool,
   visit: fn(Resource, edit [u8], Size) fails E,
 ) fails E {
-  var frame = Frame { steps: place.layout.shape.steps, at: place.at, flag: place.flag }
-  var callers = List<Frame>()
+  var frame = start, callers = List<Frame>()
   loop {
-    if frame.steps.is_empty() { frame = callers.pop() else return }
+    visit_leading(edit frame, edit bytes, is_live, visit)
+    if frame.steps.is_empty() {
+      frame = callers.pop() else return
+      continue
+    }
 
     step = frame.steps[0]
     at = frame.at + step.at + frame.done * step.stride
@@ -71,23 +74,42 @@ fn walk<E>(
     frame.done += 1
     if frame.done == step.count { frame = Frame { ..frame, steps: frame.steps[1..], done: 0 } }
 
-    inner: [Step] = match step.action {
-      :own(resource) => {
-        if is_live(flag) {
-          visit(resource, edit bytes[at..at + layout.handle_size], flag)
-        }
-
-        continue
-      }
+    steps: [Step] = match step.action {
+      :own(_) => panic("visit_leading stops at a nested plan")
       :nest(part) => part.shape.steps
-      :switch(switch) => if is_live(flag) {
+      :switch(switch) => {
+        if not is_live(flag) { continue }
         switch.cases[bytes.load_le32(at)].steps
-      } else {
-        continue
       }
     }
 
-    if not frame.steps.is_empty() { callers.push(frame) }
-    frame = Frame { steps: inner, at, flag }
+    var inner = Frame { steps, at, flag }
+    visit_leading(edit inner, edit bytes, is_live, visit)
+    if not inner.steps.is_empty() {
+      if not frame.steps.is_empty() { callers.push(frame) }
+      frame = inner
+    }
+  }
+}
+
+// Does the frame's steps up to its first nested plan.
+inline fn visit_leading<E>(
+  edit frame: Frame,
+  edit bytes: [u8],
+  is_live: fn(Size) -> Bool,
+  visit: fn(Resource, edit [u8], Size) fails E,
+) fails E {
+  while frame.steps.first() is some(step) and step.action is :own(resource) {
+    var at = frame.at + step.at, flag = frame.flag + step.flag
+    for _ in 0..step.count {
+      if is_live(flag) {
+        visit(resource, edit bytes[at..at + layout.handle_size], flag)
+      }
+
+      at += step.stride
+      flag += step.flag_stride
+    }
+
+    frame.steps = frame.steps[1..]
   }
 }

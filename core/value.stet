@@ -8,7 +8,7 @@ import ./flags { Flags }
 import ./host { Host }
 import ./layout { Layout }
 import ./place { Condition, Place }
-import ./run
+import ./run { Frame }
 
 // It can't be dropped or duplicated. The only way to end one is `clean_up`.
 pub unique type Value { pub readonly layout: Layout, bytes: List<u8>, flags: Flags } must finish
@@ -49,7 +49,12 @@ pub fn Value.new(layout: Layout) -> Value {
 pub fn Value.clean_up<H: Host>(take self, edit host: H) {
   Value { layout, bytes, flags } = take self
   var own_bytes = take bytes
-  run.release(Place.whole(layout), edit own_bytes, edit host, flag => flags.has(flag))
+  run.release(
+    Frame { steps: layout.shape.steps },
+    edit own_bytes,
+    edit host,
+    flag => flags.has(flag),
+  )
 }
 
 // Lends `body` a new value, and cleans it up whether `body` returns or fails.
@@ -77,7 +82,7 @@ pub fn Value.status(self, place: Place) -> Status fails Refusal {
 // Releases whatever the place still owns, and leaves it empty.
 pub fn Value.clear<H: Host>(edit self, place: Place, edit host: H) fails Refusal {
   @check_active(place)
-  run.release(place, edit @bytes, edit host, flag => @flags.has(flag))
+  run.release(frame_of(place), edit @bytes, edit host, flag => @flags.has(flag))
   @mark(place, false)
 }
 
@@ -161,11 +166,10 @@ pub fn Value.move_within(edit self, target: Place, part: Place) fails Refusal {
 // Returns a copy of a whole value. If the host fails, what the copy had acquired is released.
 pub fn Value.clone<H: Host>(self, edit host: H) -> Value fails Refusal | H.Failure {
   if not @layout.is_copyable() { fail :uncopyable }
-  whole = Place.whole(@layout)
-  if not @is_whole(whole) { fail :not_whole }
+  if not @flags.are_all(0, @layout.shape.flag_count, true) { fail :not_whole }
 
   var bytes = copy @bytes
-  run.acquire(whole, edit bytes, edit host)
+  run.acquire(Frame { steps: @layout.shape.steps }, edit bytes, edit host)
   Value { layout: @layout, bytes, flags: @flags }
 }
 
@@ -176,7 +180,7 @@ pub fn Value.copy_from<H: Host>(edit self, target: Place, source: Value, part: P
   if not part.layout.is_copyable() { fail :uncopyable }
   check_transfer(self, target, source, part)
   @bytes[target.at..target.end()].copy_from(source.bytes[part.at..part.end()])
-  run.acquire(target, edit @bytes, edit host)
+  run.acquire(frame_of(target), edit @bytes, edit host)
   @mark(target, true)
 }
 
@@ -186,7 +190,7 @@ pub fn Value.copy_within<H: Host>(edit self, target: Place, part: Place, edit ho
   if not part.layout.is_copyable() { fail :uncopyable }
   check_transfer(self, target, self, part)
   @bytes.copy_items(part.at, target.at, part.layout.size())
-  run.acquire(target, edit @bytes, edit host)
+  run.acquire(frame_of(target), edit @bytes, edit host)
   @mark(target, true)
 }
 
@@ -224,4 +228,8 @@ fn Value.check_whole(self, place: Place) fails Refusal {
 fn Value.check_empty(self, place: Place) fails Refusal {
   @check_active(place)
   if not @is_empty(place) { fail :occupied }
+}
+
+fn frame_of(place: Place) -> Frame {
+  Frame { steps: place.layout.shape.steps, at: place.at, flag: place.flag }
 }
