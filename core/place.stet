@@ -10,15 +10,22 @@ pub type Place {
   internal at: Size = 0,
   internal flag: Size = 0,
 
-  // The cases that have to be active for it to exist, outermost first.
-  internal conditions: List<Condition> = [],
+  // The innermost case that has to be active for it to exist.
+  internal condition: Frozen<Condition>? = none,
 
-  // It's all that the last of those cases holds, and not something inside that.
+  // It's all that this case holds, and not something inside that.
   internal is_case: Bool = false,
 }
 
-// The choice that starts at this byte and has these flags must have this tag.
-internal data Condition { at: Size, flag: Size, end_flag: Size, tag: u32 }
+// The choice that starts at this byte and has these flags must have this tag, and any case
+// around it must be active too. Places share these, so finding a part allocates only for a case.
+internal data Condition {
+  at: Size,
+  flag: Size,
+  end_flag: Size,
+  tag: u32,
+  outer: Frozen<Condition>?,
+}
 
 pub data NoSuchPart { name: Text }
 
@@ -59,11 +66,12 @@ fn Place.enter(edit self, name: Str) fails NoSuchPart {
     }
     :choice(cases) => {
       position = cases.positions.get(name) else fail NoSuchPart { name }
-      @conditions.push(Condition {
+      @condition = Frozen.of(Condition {
         at: @at,
         flag: @flag,
         end_flag: @end_flag(),
         tag: u32(position),
+        outer: @condition,
       })
 
       @enter_part(cases.list[position], is_case: true)

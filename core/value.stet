@@ -75,7 +75,7 @@ pub fn Value.scoped<H: Host, R: Owned, E>(
 
 pub fn Value.status(self, place: Place) -> Status fails Refusal {
   if place.root != @layout.shape.digest { fail :foreign_place }
-  if not @meets(place.conditions) { return :inactive }
+  if not @meets(place.condition) { return :inactive }
   if @is_whole(place) { :whole } else if @is_empty(place) { :empty } else { :partial }
 }
 
@@ -131,9 +131,8 @@ pub fn Value.select(edit self, case: Place) fails Refusal {
   if not case.is_case { fail :not_case }
   if case.root != @layout.shape.digest { fail :foreign_place }
 
-  last = case.conditions.size - 1
-  choice = case.conditions[last]
-  if not @meets(case.conditions[..last]) { fail :inactive }
+  choice = case.condition else panic("a case has a condition")
+  if not @meets(choice.outer) { fail :inactive }
   if @flags.has(choice.flag) { fail :occupied }
   @bytes.store_le32(choice.at, choice.tag)
   @flags.fill(choice.flag, case.flag, true)
@@ -201,8 +200,13 @@ fn check_transfer(receiver: Value, target: Place, source: Value, part: Place) fa
   receiver.check_empty(target)
 }
 
-fn Value.meets(self, conditions: [Condition]) -> Bool {
-  conditions.all(choice => @flags.has(choice.flag) and @bytes.load_le32(choice.at) == choice.tag)
+// An inner tag may be another case's bytes, but then an outer one doesn't match.
+fn Value.meets(self, innermost: Frozen<Condition>?) -> Bool {
+  var choice: read Condition = (innermost else return true).value
+  loop {
+    if not @flags.has(choice.flag) or @bytes.load_le32(choice.at) != choice.tag { return false }
+    choice = (choice.outer else return true).value
+  }
 }
 
 fn Value.is_whole(self, place: Place) -> Bool { @flags.are_all(place.flag, place.end_flag(), true) }
@@ -217,7 +221,7 @@ fn Value.mark(edit self, place: Place, is_whole: Bool) {
 
 fn Value.check_active(self, place: Place) fails Refusal {
   if place.root != @layout.shape.digest { fail :foreign_place }
-  if not @meets(place.conditions) { fail :inactive }
+  if not @meets(place.condition) { fail :inactive }
 }
 
 fn Value.check_whole(self, place: Place) fails Refusal {
