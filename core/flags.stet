@@ -14,6 +14,13 @@ internal fn Flags.has(self, flag: Size) -> Bool { (@words[flag >> 6] >> (flag & 
 // Whether every flag from `start` up to `end` is `value`.
 internal fn Flags.are_all(self, start: Size, end: Size, value: Bool) -> Bool {
   require start <= end <= @words.size * 64
+  claim if result {
+    every flag in start..end { @has(flag) == value }
+  }
+
+  tested claim if not result {
+    any flag in start..end { @has(flag) != value }
+  }
 
   if start == end { return true }
   first = start >> 6
@@ -31,6 +38,10 @@ internal fn Flags.are_all(self, start: Size, end: Size, value: Bool) -> Bool {
 // Makes every flag from `start` up to `end` be `value`.
 internal fn Flags.fill(edit self, start: Size, end: Size, value: Bool) {
   require start <= end <= @words.size * 64
+  claim @words.size == old @words.size
+  claim every flag in 0..@words.size * 64 {
+    @has(flag) == if start <= flag < end { value } else { (old self).has(flag) }
+  }
 
   if start == end { return }
   first = start >> 6

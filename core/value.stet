@@ -81,6 +81,9 @@ pub fn Value.status(self, place: Place) -> Status fails Refusal {
 
 // Releases whatever the place still owns, and leaves it empty.
 pub fn Value.clear<H: Host>(edit self, place: Place, edit host: H) fails Refusal {
+  claim if fails { identical(self, old self) and identical(host, old host) }
+  claim if succeeds { @holds_none(place) }
+
   @check_active(place)
   run.release(frame_of(place), edit @bytes, edit host, flag => @flags.has(flag))
   @mark(place, false)
@@ -88,6 +91,8 @@ pub fn Value.clear<H: Host>(edit self, place: Place, edit host: H) fails Refusal
 
 // Initializes or overwrites a place that holds only plain bytes, even in a record or an array.
 pub fn Value.write(edit self, place: Place, bytes: [u8]) fails Refusal {
+  claim if fails { identical(self, old self) }
+
   if not place.layout.shape.is_plain { fail :not_plain }
   if bytes.size != place.layout.size() { fail :wrong_size }
   @check_active(place)
@@ -105,6 +110,9 @@ pub fn Value.read(self, place: Place) -> [u8] fails Refusal {
 
 // Gives the value a resource to own. If that's refused, the resource is still yours.
 pub fn Value.put_handle(edit self, place: Place, handle: u64) fails Refusal {
+  claim if fails { identical(self, old self) }
+  claim if succeeds { (old self).holds_none(place) and @holds_all(place) }
+
   if place.layout.shape.form is not :resource(_) { fail :not_resource }
   @check_empty(place)
   @bytes.store_le64(place.at, handle)
@@ -120,6 +128,9 @@ pub fn Value.handle(self, place: Place) -> u64 fails Refusal {
 
 // Moves a resource out of the value. It's then yours to release.
 pub fn Value.take_handle(edit self, place: Place) -> u64 fails Refusal {
+  claim if fails { identical(self, old self) }
+  claim if succeeds { (old self).holds_all(place) and @holds_none(place) }
+
   handle = @handle(place)
   @mark(place, false)
   handle
@@ -128,6 +139,8 @@ pub fn Value.take_handle(edit self, place: Place) -> u64 fails Refusal {
 // Makes a case active, with nothing in it yet. Its choice has to be empty, so `clear` that first to
 // change cases.
 pub fn Value.select(edit self, case: Place) fails Refusal {
+  claim if fails { identical(self, old self) }
+
   if not case.is_case { fail :not_case }
   if case.root != @layout.shape.digest { fail :foreign_place }
 
@@ -148,6 +161,10 @@ pub fn Value.selected(self, choice: Place) -> Int? fails Refusal {
 
 // Moves a whole part of `source` to an empty place in this value, and leaves that part empty.
 pub fn Value.move_from(edit self, target: Place, edit source: Value, part: Place) fails Refusal {
+  claim if fails { identical(self, old self) and identical(source, old source) }
+  claim if succeeds { (old source).holds_all(part) and source.holds_none(part) }
+  claim if succeeds { (old self).holds_none(target) and @holds_all(target) }
+
   check_transfer(self, target, source, part)
   @bytes[target.at..target.end()].copy_from(source.bytes[part.at..part.end()])
   source.mark(part, false)
@@ -156,6 +173,10 @@ pub fn Value.move_from(edit self, target: Place, edit source: Value, part: Place
 
 // Like `move_from`, between two places of one value.
 pub fn Value.move_within(edit self, target: Place, part: Place) fails Refusal {
+  claim if fails { identical(self, old self) }
+  claim if succeeds { (old self).holds_all(part) and @holds_none(part) }
+  claim if succeeds { (old self).holds_none(target) and @holds_all(target) }
+
   check_transfer(self, target, self, part)
   @bytes.copy_items(part.at, target.at, part.layout.size())
   @mark(part, false)
@@ -164,6 +185,9 @@ pub fn Value.move_within(edit self, target: Place, part: Place) fails Refusal {
 
 // Returns a copy of a whole value. If the host fails, what the copy had acquired is released.
 pub fn Value.clone<H: Host>(self, edit host: H) -> Value fails Refusal | H.Failure {
+  claim if not @layout.is_copyable() { fails }
+  claim if fails Refusal(_) { identical(host, old host) }
+
   if not @layout.is_copyable() { fail :uncopyable }
   if not @flags.are_all(0, @layout.shape.flag_count, true) { fail :not_whole }
 
@@ -176,6 +200,13 @@ pub fn Value.clone<H: Host>(self, edit host: H) -> Value fails Refusal | H.Failu
 // had acquired is released, and the place is still empty.
 pub fn Value.copy_from<H: Host>(edit self, target: Place, source: Value, part: Place, edit host: H)
     fails Refusal | H.Failure {
+  claim if not part.layout.is_copyable() { fails }
+  claim if fails Refusal(_) { identical(self, old self) and identical(host, old host) }
+  claim if fails { identical(@flags, old @flags) }
+  claim if succeeds {
+    source.holds_all(part) and (old self).holds_none(target) and @holds_all(target)
+  }
+
   if not part.layout.is_copyable() { fail :uncopyable }
   check_transfer(self, target, source, part)
   @bytes[target.at..target.end()].copy_from(source.bytes[part.at..part.end()])
@@ -186,6 +217,13 @@ pub fn Value.copy_from<H: Host>(edit self, target: Place, source: Value, part: P
 // Like `copy_from`, between two places of one value.
 pub fn Value.copy_within<H: Host>(edit self, target: Place, part: Place, edit host: H)
     fails Refusal | H.Failure {
+  claim if not part.layout.is_copyable() { fails }
+  claim if fails Refusal(_) { identical(self, old self) and identical(host, old host) }
+  claim if fails { identical(@flags, old @flags) }
+  claim if succeeds {
+    (old self).holds_all(part) and (old self).holds_none(target) and @holds_all(target)
+  }
+
   if not part.layout.is_copyable() { fail :uncopyable }
   check_transfer(self, target, self, part)
   @bytes.copy_items(part.at, target.at, part.layout.size())
@@ -236,4 +274,14 @@ fn Value.check_empty(self, place: Place) fails Refusal {
 
 fn frame_of(place: Place) -> Frame {
   Frame { steps: place.layout.shape.steps, at: place.at, flag: place.flag }
+}
+
+// The claims above are written in terms of these.
+
+spec fn Value.holds_all(self, place: Place) -> Bool {
+  every flag in place.flag..place.end_flag() { @flags.has(flag) }
+}
+
+spec fn Value.holds_none(self, place: Place) -> Bool {
+  every flag in place.flag..place.end_flag() { not @flags.has(flag) }
 }
