@@ -5,7 +5,9 @@
 //
 // `clone_buffer` and `retain` may fail, with failures of your own, and have to acquire nothing if
 // they do. The other three can't fail, since they're how a failed copy is undone.
-pub trait Host {
+//
+// `Any` lets a host hold Values of its own, and copy or clean them up in these operations.
+pub trait Host: Any {
   type Failure
 
   // Returns the handle of a new buffer with the same contents.

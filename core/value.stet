@@ -58,7 +58,7 @@ pub fn Value.clean_up<H: Host>(take self, edit host: H) {
 }
 
 // Lends `body` a new value, and cleans it up whether `body` returns or fails.
-pub fn Value.scoped<H: Host, R: Owned, E>(
+pub fn Value.scoped<H: Host, R: Owned + Any, E>(
   layout: Layout,
   edit host: H,
   body: fn(edit Value, edit H) -> R fails E,

@@ -1,5 +1,5 @@
 import cleanup_plans { Exhausted, FakeHost, Layout, Value }
-import ./samples { at, letter, with_letter }
+import ./samples { at, fill_letter, letter, with_letter }
 
 fn clone_and_clean_up(value: Value, edit host: FakeHost) {
   value.clone(edit host).clean_up(edit host)
@@ -98,5 +98,17 @@ test "a failed copy is undone through thousands of levels of nesting" {
     expect host.live == before
   })
 
+  expect fake.live.is_empty()
+}
+
+test "a clone outlives the scoped value that it came from" {
+  var fake = FakeHost {}
+  twin = Value.scoped(letter(), edit fake, (edit value, edit host) => {
+    fill_letter(edit value, edit host)
+    value.clone(edit host)
+  })
+
+  expect fake.live.size == 4
+  twin.clean_up(edit fake)
   expect fake.live.is_empty()
 }
