@@ -12,3 +12,15 @@
 4. A copy that fails midway leaves the source and all reference counts exactly as they were, and frees only the buffers that it made.
 5. A copy that succeeds has the same contents as its source, with its own buffers and one more reference for each handle.
 6. A call that's refused changes nothing, and asks nothing of my host.
+
+## Other rules
+- A copy or a cleanup reaches resources in the order that they were described, and a failed copy releases them in that order too.
+- A copy transfers all of a part's bytes in one piece, including those that only an inactive case would use.
+- Layouts that were described in the same way, names and kinds included, are interchangeable. They're compared by SHA-256.
+- Nothing but `write` overwrites. To assign to a place or to change its case, `clear` it first.
+- A move empties its source, even if that's plain.
+- Moving everything out of a case leaves the case selected, so its choice is partial until it's refilled or cleared.
+- A part with no bytes is always whole, and can always be stored to, as long as it's active.
+- Clearing an empty place does nothing. Clearing one in an inactive case is refused.
+- A handle that `put_handle` refuses is still the caller's. The package can't tell if one handle is given to it twice.
+- A layout can have at most 2^56 bytes, and a choice 2^32 cases. Nesting has no limit.
