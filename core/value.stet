@@ -187,6 +187,9 @@ pub fn Value.move_within(edit self, target: Place, part: Place) fails Refusal {
 pub fn Value.clone<H: Host>(self, edit host: H) -> Value fails Refusal | H.Failure {
   claim if not @layout.is_copyable() { fails }
   claim if fails Refusal(_) { identical(host, old host) }
+  claim if succeeds {
+    every flag in 0..@layout.shape.flag_count { @flags.has(flag) and result.flags.has(flag) }
+  }
 
   if not @layout.is_copyable() { fail :uncopyable }
   if not @flags.are_all(0, @layout.shape.flag_count, true) { fail :not_whole }
