@@ -44,6 +44,13 @@ test "resources that differ in kind or in spacing don't share a step" {
   expect record_of([handle, Layout.plain(2), handle, two_fields, handle]).shape.steps.size == 2
 }
 
+test "a run doesn't carry on into the next item if its flags wouldn't line up" {
+  handle = Layout.counted()
+  two_fields = record_of([Layout.plain(1), Layout.plain(1)])
+  item = record_of([handle, Layout.plain(2), handle, two_fields])
+  expect Layout.array(item, 5).cleanup_plan().starts_with("at 0, 5 times, every 20: run plan 1\n")
+}
+
 test "an array loops over its item's plan, and a choice switches on its tag" {
   cell = Layout.choice([("nil", Layout.plain(0)), ("text", Layout.buffer(1))])
   layout = Layout.array(record_of([Layout.counted(2), cell, cell]), 10)

@@ -90,3 +90,34 @@ test "a handle or a tag can't be overwritten, forged or reached through the wron
 
   expect fake.live.is_empty()
 }
+
+test "an empty choice's tag isn't read, though another case left its bytes there" {
+  inner = Layout.choice([("text", Layout.buffer())])
+  outer = Layout.choice([("number", Layout.plain(4)), ("inner", inner)])
+  var fake = FakeHost {}
+  Value.scoped(outer, edit fake, (edit value, edit host) => {
+    value.select(outer.place("number"))
+    value.write(outer.place("number"), [255; 4])
+    value.clear(outer.place(), edit host)
+    value.select(outer.place("inner"))
+  })
+
+  expect fake.calls.is_empty()
+}
+
+test "a hole is skipped in a part whose plan is too long to splice" {
+  names = List.filled_by(9, i => "f{i}")
+  wide = Layout.record(List.filled_by(9, i => (names[i][..], Layout.counted(u32(i)))))
+  layout = Layout.record([("id", Layout.plain(1)), ("wide", wide)])
+  hole = each(0..9)
+  var fake = FakeHost {}
+  Value.scoped(layout, edit fake, (edit value, edit host) => {
+    for i, name in names {
+      value.put_handle(layout.place("wide.{name}"), host.make(:counted, u32(i)))
+    }
+
+    _ = value.take_handle(layout.place("wide.f{hole}"))
+  })
+
+  expect fake.live.keys() == [u64(hole)]
+}
