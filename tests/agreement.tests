@@ -48,11 +48,13 @@ fn layout_of(kind: Kind) -> Layout {
 // the value's number.
 data Site { trail: Trail, kind: Kind, place: Place }
 
+fn Site.part(self, i: Int) -> Site {
+  Site { trail: @trail + [i], kind: @kind.parts()[i], place: @place.part("{i}") }
+}
+
 fn add_sites(edit sites: List<Site>, site: Site) {
   sites.push(site)
-  for i, kind in site.kind.parts() {
-    add_sites(edit sites, Site { trail: site.trail + [i], kind, place: site.place.part("{i}") })
-  }
+  for i in 0..site.kind.parts().size { add_sites(edit sites, site.part(i)) }
 }
 
 unique type World {
@@ -80,35 +82,57 @@ fn outcome(call: fn() fails Refusal | Exhausted) -> Outcome {
 
 // Initializes a part, as far as what's already there allows.
 fn World.fill(edit self, site: Site, edit rng: Rng) {
-  edit value = @values[site.trail[0]]
-  parts = site.kind.parts()
-  var entered = List.filled_by(parts.size, i => i)
+  count = site.kind.parts().size
   match site.kind {
-    :plain(size) => {
-      bytes = List.filled_by(size, _ => u8(rng.below(256)))
-      expect outcome(() => value.write(site.place, bytes))
-        == outcome(() => @model.store(site.trail, :bytes(bytes)))
+    :plain(size) => @write(site, size, edit rng)
+    :resource(_, _) => @put_handle(site)
+    :choice(_) => if count > 0 {
+      case = site.part(rng.below(count))
+      @select(case)
+      @fill(case, edit rng)
     }
-    :resource(ownership, kind) => {
-      handle = @host.make(ownership, kind)
-      expect @model_host.make(ownership, kind) == handle
-      ending = outcome(() => value.put_handle(site.place, handle))
-      expect ending == outcome(() => @model.store(site.trail, :handle(ownership, kind, handle)))
-      if ending != :done { @loose.push(handle) }
-    }
-    :choice(_) => if not parts.is_empty() {
-      case = rng.below(parts.size)
-      entered = [case]
-      place = site.place.part("{case}")
-      expect outcome(() => value.select(place))
-        == outcome(() => @model.store(site.trail, :tag(case)))
-    }
-    :record(_) | :array(_, _) => {}
+    :record(_) | :array(_, _) => for i in 0..count { @fill(site.part(i), edit rng) }
+  }
+}
+
+// Makes calls on a part, whether or not it's the kind of part that they're for.
+fn World.probe(edit self, site: Site, edit rng: Rng) {
+  @select(site)
+  @read(site)
+  @write(site, site.kind.size() + if rng.below(4) == 0 { 1 } else { 0 }, edit rng)
+  if rng.below(2) == 0 { @put_handle(site) } else { @take_handle(site) }
+}
+
+fn World.write(edit self, site: Site, size: Size, edit rng: Rng) {
+  bytes = List.filled_by(size, _ => u8(rng.below(256)))
+  expect outcome(() => @values[site.trail[0]].write(site.place, bytes))
+    == outcome(() => @model.write(site.trail, bytes))
+}
+
+fn World.read(self, site: Site) {
+  var bytes = List<u8>(), expected = List<u8>()
+  expect outcome(() => bytes.extend(@values[site.trail[0]].read(site.place)))
+    == outcome(() => expected.append(@model.read(site.trail)))
+
+  expect bytes == expected
+}
+
+fn World.select(edit self, site: Site) {
+  expect outcome(() => @values[site.trail[0]].select(site.place))
+    == outcome(() => @model.select(site.trail))
+}
+
+fn World.put_handle(edit self, site: Site) {
+  (ownership, kind) = match site.kind {
+    :resource(described, number) => (described, number)
+    else => (Ownership.buffer, u32(0))
   }
 
-  for i in entered {
-    @fill(Site { trail: site.trail + [i], kind: parts[i], place: site.place.part("{i}") }, edit rng)
-  }
+  handle = @host.make(ownership, kind)
+  expect @model_host.make(ownership, kind) == handle
+  ending = outcome(() => @values[site.trail[0]].put_handle(site.place, handle))
+  expect ending == outcome(() => @model.put_handle(site.trail, handle))
+  if ending != :done { @loose.push(handle) }
 }
 
 fn World.take_handle(edit self, site: Site) {
@@ -206,6 +230,8 @@ fn pick(sites: [Site], edit rng: Rng) -> Site {
 }
 
 fn World.take_turn(edit self, sites: [Site], edit rng: Rng) {
+  for _ in 0..3 { @probe(pick(sites, edit rng), edit rng) }
+
   source = pick(sites, edit rng)
   alike = sites.filter(site => site.kind == source.kind)
   target = pick(if rng.below(10) == 0 { sites } else { alike[..] }, edit rng)
@@ -245,9 +271,13 @@ fn run_world(seed: u64) {
     add_sites(edit sites, Site { trail: [number], kind, place: layout.place() })
   }
 
+  // Handles are often addresses, so these use all 64 bits.
+  next_handle = u64.max_value() - 1_000_000 - u64(rng.below(1 << 55))
   var world = World {
     values: [Value.new(layout), Value.new(layout)],
+    host: FakeHost { next_handle },
     model: Model { root: :array(kind, 2) },
+    model_host: FakeHost { next_handle },
   }
 
   for _ in 0..20 {

@@ -32,18 +32,76 @@ fn Kind.has_uncopyable(self) -> Bool {
   self is :resource(:uncopyable, _) or @parts().any(part => part.has_uncopyable())
 }
 
+fn Kind.is_plain(self) -> Bool {
+  match self {
+    :plain(_) => true
+    :resource(_, _) | :choice(_) => false
+    :record(parts) => parts.all(part => part.is_plain())
+    :array(item, _) => item.is_plain()
+  }
+}
+
+pub fn Kind.size(self) -> Int {
+  match self {
+    :plain(size) => size
+    :resource(_, _) => 8
+    :choice(parts) => 4 + (parts.map(part => part.size()).max() else 0)
+    :record(_) | :array(_, _) => @parts().sum(part => part.size())
+  }
+}
+
 pub fn Model.status(self, trail: Trail) -> Status {
   if not @is_active(trail) { return :inactive }
   if @is_whole(trail) { :whole } else if @inside(trail).is_empty() { :empty } else { :partial }
 }
 
-pub fn Model.store(edit self, trail: Trail, cell: Cell) fails Refusal {
+fn Model.store(edit self, trail: Trail, cell: Cell) fails Refusal {
   if not @is_active(trail) { fail :inactive }
   if cell is not :bytes(_) and @cells.has(trail) { fail :occupied }
   if cell != :bytes([]) { @cells[trail] = cell }
 }
 
+pub fn Model.write(edit self, trail: Trail, bytes: [u8]) fails Refusal {
+  kind = @root.at(trail)
+  if not kind.is_plain() { fail :not_plain }
+  if bytes.size != kind.size() { fail :wrong_size }
+  if not @is_active(trail) { fail :inactive }
+  if kind is :plain(_) { @store(trail, :bytes(bytes)) }
+
+  var rest = bytes
+  for i, part in kind.parts() {
+    @write(trail + [i], rest[..part.size()])
+    rest = rest[part.size()..]
+  }
+}
+
+pub fn Model.read(self, trail: Trail) -> List<u8> fails Refusal {
+  if not @root.at(trail).is_plain() { fail :not_plain }
+  if not @is_active(trail) { fail :inactive }
+  if not @is_whole(trail) { fail :not_whole }
+
+  var all = List<u8>()
+  for key in @inside(trail) {
+    if @cells[key] is :bytes(bytes) { all.extend(bytes) }
+  }
+
+  all
+}
+
+pub fn Model.put_handle(edit self, trail: Trail, handle: u64) fails Refusal {
+  :resource(ownership, kind) = @root.at(trail) else fail :not_resource
+  @store(trail, :handle(ownership, kind, handle))
+}
+
+pub fn Model.select(edit self, case: Trail) fails Refusal {
+  var choice = copy case
+  position = choice.pop() else fail :not_case
+  if @root.at(choice) is not :choice(_) { fail :not_case }
+  @store(choice, :tag(position))
+}
+
 pub fn Model.take_handle(edit self, trail: Trail) -> u64 fails Refusal {
+  if @root.at(trail) is not :resource(_, _) { fail :not_resource }
   if not @is_active(trail) { fail :inactive }
   some(:handle(_, _, handle)) = @cells.swap_remove(trail) else fail :not_whole
   handle
