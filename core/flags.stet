@@ -4,28 +4,57 @@ internal type Flags { words: List<u64> }
 
 const ones: u64 = 0xffff_ffff_ffff_ffff
 
+// How many flags it has room for.
+internal spec fn Flags.room(self) -> Int { @words.size * 64 }
+
+internal spec fn Flags.is_set(self, flag: Int) -> Bool {
+  opaque
+  0 <= flag < @room() and has_bit(@words[flag >> 6], flag & 63)
+}
+
+spec fn has_bit(word: u64, bit: Int) -> Bool { 0 <= bit < 64 and (word >> bit) & 1 == 1 }
+
 // They all start clear.
 internal fn Flags.new(count: Size) -> Flags {
+  claim count <= result.room()
+  claim every flag in 0..result.room() { not result.is_set(flag) }
+
   Flags { words: List.filled(count.ceil_div(64), u64(0)) }
 }
 
-internal fn Flags.has(self, flag: Size) -> Bool { (@words[flag >> 6] >> (flag & 63)) & 1 == 1 }
+internal fn Flags.has(self, flag: Size) -> Bool {
+  claim result == @is_set(flag)
+
+  (@words[flag >> 6] >> (flag & 63)) & 1 == 1
+}
 
 // Whether every flag from `start` up to `end` is `value`.
 internal fn Flags.are_all(self, start: Size, end: Size, value: Bool) -> Bool {
   require start <= end <= @words.size * 64
   claim if result {
-    every flag in start..end { @has(flag) == value }
+    every flag in start..end { @is_set(flag) == value }
   }
 
-  tested claim if not result {
-    any flag in start..end { @has(flag) != value }
+  claim if not result {
+    any flag in start..end { @is_set(flag) != value }
   }
 
   if start == end { return true }
   first = start >> 6
   last = (end - 1) >> 6
   wanted = if value { ones } else { 0 }
+  proof if every flag in start..end { @is_set(flag) == value } {
+    if first == last {
+      word_is_uniform(self, first, start & 63, (end - 1) & 63, value)
+    } else {
+      word_is_uniform(self, first, start & 63, 63, value)
+      word_is_uniform(self, last, 0, (end - 1) & 63, value)
+      prove every i in first + 1..last { @words[i] == wanted } by {
+        word_is_uniform(self, i, 0, 63, value)
+      }
+    }
+  }
+
   if first == last {
     return (@words[first] ^ wanted) & bits_from(start) & bits_through(end - 1) == 0
   }
@@ -40,7 +69,7 @@ internal fn Flags.fill(edit self, start: Size, end: Size, value: Bool) {
   require start <= end <= @words.size * 64
   claim @words.size == old @words.size
   claim every flag in 0..@words.size * 64 {
-    @has(flag) == if start <= flag < end { value } else { (old self).has(flag) }
+    @is_set(flag) == if start <= flag < end { value } else { (old self).is_set(flag) }
   }
 
   if start == end { return }
@@ -64,4 +93,18 @@ fn bits_through(flag: Size) -> u64 { ones >> (63 - (flag & 63)) }
 
 fn fill_bits(edit word: u64, mask: u64, value: Bool) {
   word = if value { word | mask } else { word & ~mask }
+}
+
+// If the flags in these bits of one word are all `value`, a mask shows that.
+proof fn word_is_uniform(flags: Flags, index: Int, low: Int, high: Int, value: Bool) {
+  require 0 <= index < flags.words.size, 0 <= low <= high < 64
+  require every flag in index * 64 + low..index * 64 + high + 1 { flags.is_set(flag) == value }
+  claim (flags.words[index] ^ if value { ones } else { 0 }) & (ones <<% low) & (ones >> (63 - high))
+    == 0
+  decreases high - low
+
+  prove flags.is_set(index * 64 + high) == value
+  prove has_bit(flags.words[index], high) == value by { unfold flags.is_set(index * 64 + high) }
+
+  if low < high { word_is_uniform(flags, index, low, high - 1, value) }
 }

@@ -188,7 +188,7 @@ pub fn Value.clone<H: Host>(self, edit host: H) -> Value fails Refusal | H.Failu
   claim if not @layout.is_copyable() { fails }
   claim if fails Refusal(_) { identical(host, old host) }
   claim if succeeds {
-    every flag in 0..@layout.shape.flag_count { @flags.has(flag) and result.flags.has(flag) }
+    every flag in 0..@layout.shape.flag_count { @flags.is_set(flag) and result.flags.is_set(flag) }
   }
 
   if not @layout.is_copyable() { fail :uncopyable }
@@ -282,9 +282,9 @@ fn frame_of(place: Place) -> Frame {
 // The claims above are written in terms of these.
 
 spec fn Value.holds_all(self, place: Place) -> Bool {
-  every flag in place.flag..place.end_flag() { @flags.has(flag) }
+  every flag in place.flag..place.end_flag() { @flags.is_set(flag) }
 }
 
 spec fn Value.holds_none(self, place: Place) -> Bool {
-  every flag in place.flag..place.end_flag() { not @flags.has(flag) }
+  every flag in place.flag..place.end_flag() { not @flags.is_set(flag) }
 }
