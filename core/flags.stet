@@ -22,7 +22,7 @@ internal fn Flags.new(count: Size) -> Flags {
   Flags { words: List.filled(count.ceil_div(64), u64(0)) }
 }
 
-internal fn Flags.has(self, flag: Size) -> Bool {
+internal fn Flags.has(self, flag: Int) -> Bool {
   claim result == @is_set(flag)
 
   (@words[flag >> 6] >> (flag & 63)) & 1 == 1

@@ -1,115 +1,107 @@
-// Runs a plan's steps over a value's bytes.
+// Runs a layout's plans, and makes their calls to the host.
 
+import ./flags { Flags }
 import ./host { Host }
-import ./layout { Resource }
-import ./plan { Step }
+import ./layout { Layout, Resource }
+import ./walk { Walk }
 
-// What's left of one plan: its steps, where they count from, and how many times the first of them
-// has been done.
-internal data Frame { steps: [Step], at: Size = 0, flag: Size = 0, done: Size = 0 }
-
-// Turns a part's bytes, which were just copied from a whole one, into an owner of its own. If the
-// host fails, this releases what it acquired, and the bytes own nothing.
-internal fn acquire<H: Host>(part: Frame, edit bytes: [u8], edit host: H) fails H.Failure {
-  var reached: Size = 0
-  walk(
-    part,
-    edit bytes,
-    _ => true,
-    (resource, edit slot, flag) => {
-      reached = flag
-      handle = slot.load_le64(0)
-      match resource.ownership {
-        :buffer => slot.store_le64(0, host.clone_buffer(resource.kind, handle))
-        :counted => host.retain(resource.kind, handle)
-        :uncopyable => panic("a copyable layout has no uncopyable step")
-      }
-    },
-  ) catch problem {
-    // The handles from `reached` on are still the source's.
-    release(part, edit bytes, edit host, flag => flag < reached)
-    fail problem
-  }
-}
-
-// Releases each resource in the part whose flag `is_live` accepts.
-internal fn release<H: Host>(
-  part: Frame,
-  edit bytes: [u8],
+// Releases each initialized resource of the part that starts at this byte and this flag.
+internal fn clean_up<H: Host>(
+  layout: Layout,
+  at: Size,
+  flag: Size,
+  bytes: [u8],
+  flags: Flags,
   edit host: H,
-  is_live: fn(Size) -> Bool,
 ) {
-  walk(part, edit bytes, is_live, (resource, edit slot, _) => {
-    handle = slot.load_le64(0)
-    match resource.ownership {
-      :buffer => host.free_buffer(resource.kind, handle)
-      :counted => host.release(resource.kind, handle)
-      :uncopyable => host.destroy(resource.kind, handle)
-    }
-  })
-}
-
-// Visits each live resource in the frame, with its bytes and its flag, in the order of the flags.
-// A tag is only read if it's live, and only its own case is entered.
-//
-// It keeps its own stack, so that layouts can nest to any depth. A nested plan that has only
-// resources is run on the spot, so most layouts never allocate that stack.
-inline fn walk<E>(
-  start: Frame,
-  edit bytes: [u8],
-  is_live: fn(Size) -> Bool,
-  visit: fn(Resource, edit [u8], Size) fails E,
-) fails E {
-  var frame = start, callers = List<Frame>()
-  loop {
-    visit_leading(edit frame, edit bytes, is_live, visit)
-    if frame.steps.is_empty() {
-      frame = callers.pop() else return
-      continue
-    }
-
-    step = frame.steps[0]
-    at = frame.at + step.at + frame.done * step.stride
-    flag = frame.flag + step.flag + frame.done * step.flag_stride
-    frame.done += 1
-    if frame.done == step.count { frame = Frame { ..frame, steps: frame.steps[1..], done: 0 } }
-
-    steps: [Step] = match step.action {
-      :own(_) => panic("visit_leading stops at a nested plan")
-      :nest(part) => part.shape.steps
-      :switch(switch) => {
-        if not is_live(flag) { continue }
-        switch.cases[bytes.load_le32(at)].steps
-      }
-    }
-
-    var inner = Frame { steps, at, flag }
-    visit_leading(edit inner, edit bytes, is_live, visit)
-    if not inner.steps.is_empty() {
-      if not frame.steps.is_empty() { callers.push(frame) }
-      frame = inner
+  var rest = Walk.new(layout.shape.steps, at, flag)
+  while rest.next(bytes, flags) is some(run) {
+    var slot_at = run.at, slot_flag = run.flag
+    for _ in 0..run.count {
+      if flags.has(slot_flag) { release(run.resource, bytes.load_le64(slot_at), edit host) }
+      slot_at += run.stride
+      slot_flag += run.flag_stride
     }
   }
 }
 
-// Does the frame's steps up to its first nested plan.
-inline fn visit_leading<E>(
-  edit frame: Frame,
+// Copies the whole part at byte `from` of `source` to byte `to` of `target`.
+internal inline fn duplicate<H: Host>(
+  layout: Layout,
+  source: [u8],
+  from: Size,
+  edit target: [u8],
+  to: Size,
+  edit host: H,
+) fails H.Failure {
+  size = layout.size()
+  target[to..to + size].copy_from(source[from..from + size])
+  acquire_all(layout, source[from..from + size], edit target[to..to + size], edit host)
+}
+
+// The same, between two ranges of `bytes` that don't overlap.
+internal inline fn duplicate_within<H: Host>(
+  layout: Layout,
   edit bytes: [u8],
-  is_live: fn(Size) -> Bool,
-  visit: fn(Resource, edit [u8], Size) fails E,
-) fails E {
-  while frame.steps.first() is some(step) and step.action is :own(resource) {
-    var at = frame.at + step.at, flag = frame.flag + step.flag
-    for _ in 0..step.count {
-      if is_live(flag) {
-        visit(resource, edit bytes[at..at + layout.handle_size], flag)
+  from: Size,
+  to: Size,
+  edit host: H,
+) fails H.Failure {
+  if from < to {
+    duplicate(layout, bytes[..to], from, edit bytes[to..], 0, edit host)
+  } else {
+    duplicate(layout, bytes[from..], 0, edit bytes[..from], to, edit host)
+  }
+}
+
+// Turns `target`, which has the same bytes as the whole part in `source`, into an owner of its own.
+// If the host fails, this releases what it acquired, and `target` owns nothing.
+//
+// The tags are read from `source`, so the handles that this stores can't change where it goes.
+internal fn acquire_all<H: Host>(layout: Layout, source: [u8], edit target: [u8], edit host: H)
+    fails H.Failure {
+  var rest = Walk.new(layout.shape.steps, 0, 0)
+  while rest.next(source, none) is some(run) {
+    var at = run.at
+    for _ in 0..run.count {
+      handle = acquire(run.resource, source.load_le64(at), edit host) catch problem {
+        undo(layout, source, target, at, edit host)
+        fail problem
       }
 
-      at += step.stride
-      flag += step.flag_stride
+      target.store_le64(at, handle)
+      at += run.stride
     }
+  }
+}
 
-    frame.steps = frame.steps[1..]
+// Releases the handles in `target` that are before the byte `reached`. The rest are the source's.
+fn undo<H: Host>(layout: Layout, source: [u8], target: [u8], reached: Int, edit host: H) {
+  var rest = Walk.new(layout.shape.steps, 0, 0)
+  while rest.next(source, none) is some(run) {
+    for i in 0..run.count {
+      at = run.at + i * run.stride
+      if at == reached { return }
+      release(run.resource, target.load_le64(at), edit host)
+    }
+  }
+}
+
+// Returns the handle that a copy is to hold.
+inline fn acquire<H: Host>(resource: Resource, handle: u64, edit host: H) -> u64 fails H.Failure {
+  match resource.ownership {
+    :buffer => return host.clone_buffer(resource.kind, handle)
+    :counted => host.retain(resource.kind, handle)
+    :uncopyable => panic("a copyable layout has no uncopyable step")
+  }
+
+  handle
+}
+
+inline fn release<H: Host>(resource: Resource, handle: u64, edit host: H) {
+  match resource.ownership {
+    :buffer => host.free_buffer(resource.kind, handle)
+    :counted => host.release(resource.kind, handle)
+    :uncopyable => host.destroy(resource.kind, handle)
   }
 }

@@ -8,7 +8,7 @@ import ./flags { Flags }
 import ./host { Host }
 import ./layout { Layout }
 import ./place { Condition, Place }
-import ./run { Frame }
+import ./run
 
 // It can't be dropped or duplicated. The only way to end one is `clean_up`.
 pub unique type Value { pub readonly layout: Layout, bytes: List<u8>, flags: Flags } must finish
@@ -48,13 +48,7 @@ pub fn Value.new(layout: Layout) -> Value {
 // Releases all that the value still owns, and ends it.
 pub fn Value.clean_up<H: Host>(take self, edit host: H) {
   Value { layout, bytes, flags } = take self
-  var own_bytes = take bytes
-  run.release(
-    Frame { steps: layout.shape.steps },
-    edit own_bytes,
-    edit host,
-    flag => flags.has(flag),
-  )
+  run.clean_up(layout, 0, 0, bytes, flags, edit host)
 }
 
 // Lends `body` a new value, and cleans it up whether `body` returns or fails.
@@ -85,7 +79,7 @@ pub fn Value.clear<H: Host>(edit self, place: Place, edit host: H) fails Refusal
   claim if succeeds { @holds_none(place) }
 
   @check_active(place)
-  run.release(frame_of(place), edit @bytes, edit host, flag => @flags.has(flag))
+  run.clean_up(place.layout, place.at, place.flag, @bytes, @flags, edit host)
   @mark(place, false)
 }
 
@@ -195,7 +189,7 @@ pub fn Value.clone<H: Host>(self, edit host: H) -> Value fails Refusal | H.Failu
   if not @flags.are_all(0, @layout.shape.flag_count, true) { fail :not_whole }
 
   var bytes = copy @bytes
-  run.acquire(Frame { steps: @layout.shape.steps }, edit bytes, edit host)
+  run.acquire_all(@layout, @bytes, edit bytes, edit host)
   Value { layout: @layout, bytes, flags: @flags }
 }
 
@@ -212,8 +206,7 @@ pub fn Value.copy_from<H: Host>(edit self, target: Place, source: Value, part: P
 
   if not part.layout.is_copyable() { fail :uncopyable }
   check_transfer(self, target, source, part)
-  @bytes[target.at..target.end()].copy_from(source.bytes[part.at..part.end()])
-  run.acquire(frame_of(target), edit @bytes, edit host)
+  run.duplicate(part.layout, source.bytes, part.at, edit @bytes, target.at, edit host)
   @mark(target, true)
 }
 
@@ -229,8 +222,7 @@ pub fn Value.copy_within<H: Host>(edit self, target: Place, part: Place, edit ho
 
   if not part.layout.is_copyable() { fail :uncopyable }
   check_transfer(self, target, self, part)
-  @bytes.copy_items(part.at, target.at, part.layout.size())
-  run.acquire(frame_of(target), edit @bytes, edit host)
+  run.duplicate_within(part.layout, edit @bytes, part.at, target.at, edit host)
   @mark(target, true)
 }
 
@@ -273,10 +265,6 @@ fn Value.check_whole(self, place: Place) fails Refusal {
 fn Value.check_empty(self, place: Place) fails Refusal {
   @check_active(place)
   if not @is_empty(place) { fail :occupied }
-}
-
-fn frame_of(place: Place) -> Frame {
-  Frame { steps: place.layout.shape.steps, at: place.at, flag: place.flag }
 }
 
 // The claims above are written in terms of these.
