@@ -1,6 +1,8 @@
 // Type descriptions. A layout is packed, with no padding, and gives each part a range of bytes and
 // a range of flags. A flag says whether one plain field, one resource or one tag is initialized.
 
+part shape_rules
+
 import sha256 { Sha256 }
 import ./listing
 import ./place { NoSuchPart, Place }
@@ -13,7 +15,10 @@ internal const handle_size = 8
 internal const tag_size = 4
 
 // An immutable description of a type. Copying it only raises a count.
-pub type Layout { internal shape: Frozen<Shape> }
+pub type Layout { internal readonly shape: Frozen<Shape> }
+  claim @shape.has_room_for_parts()
+  claim @shape.is_plain == @shape.has_only_plain_parts()
+  claim if @shape.form is :record(parts) | :choice(parts) { parts.is_indexed() }
 
 internal data Shape {
   form: Form,
@@ -59,6 +64,7 @@ LayoutError is Shown {
 // Bytes that own nothing, such as a number.
 pub fn Layout.plain(size: Size) -> Layout {
   claim result.size() == size and result.is_copyable()
+  claim result.shape.form is :plain
 
   Layout.of(Shape {
     form: :plain,
@@ -75,6 +81,7 @@ pub fn Layout.plain(size: Size) -> Layout {
 // choose, and is passed to the host along with the handle.
 pub fn Layout.buffer(kind: u32 = 0) -> Layout {
   claim result.is_copyable()
+  claim result.shape.form is :resource(held) and held == Resource { ownership: :buffer, kind }
 
   Layout.of_resource(Resource { ownership: :buffer, kind })
 }
@@ -82,6 +89,7 @@ pub fn Layout.buffer(kind: u32 = 0) -> Layout {
 // A handle to something that's shared, and counts its references.
 pub fn Layout.counted(kind: u32 = 0) -> Layout {
   claim result.is_copyable()
+  claim result.shape.form is :resource(held) and held == Resource { ownership: :counted, kind }
 
   Layout.of_resource(Resource { ownership: :counted, kind })
 }
@@ -89,6 +97,7 @@ pub fn Layout.counted(kind: u32 = 0) -> Layout {
 // A handle that can be moved but not copied, such as an open file.
 pub fn Layout.uncopyable(kind: u32 = 0) -> Layout {
   claim not result.is_copyable()
+  claim result.shape.form is :resource(held) and held == Resource { ownership: :uncopyable, kind }
 
   Layout.of_resource(Resource { ownership: :uncopyable, kind })
 }
@@ -99,8 +108,13 @@ pub fn Layout.record(fields: [(Str, Layout)]) -> Layout fails LayoutError {
     result.is_copyable() == fields.all(field => field.1.is_copyable())
   }
 
+  claim if succeeds { result.shape.form is :record(held) and held.are(fields) }
+
   var parts = Parts {}, size: Size = 0, flag_count: Size = 0
-  for (name, layout) in fields {
+  for i, (name, layout) in fields {
+    invariant parts.are(fields[..i]) and parts.is_indexed() and are_packed(parts.list)
+    invariant size == bytes_before(parts.list, i) and flag_count == flags_before(parts.list, i)
+
     parts.add(Part { name, layout, at: size, flag: flag_count })
     size = checked_size(size + layout.shape.size)
     flag_count = checked_size(flag_count + layout.shape.flag_count)
@@ -125,10 +139,14 @@ pub fn Layout.choice(cases: [(Str, Layout)]) -> Layout fails LayoutError {
     result.is_copyable() == cases.all(case => case.1.is_copyable())
   }
 
+  claim if succeeds { result.shape.form is :choice(held) and held.are(cases) }
+
   if cases.size > 1 << 32 { fail :too_large }
 
   var parts = Parts {}, size: Size = 0, flag_count: Size = 0
-  for (name, layout) in cases {
+  for i, (name, layout) in cases {
+    invariant parts.are(cases[..i]) and parts.is_indexed() and fit_in(parts.list, size, flag_count)
+
     parts.add(Part { name, layout, at: tag_size, flag: 1 })
     size = max(size, layout.shape.size)
     flag_count = max(flag_count, layout.shape.flag_count)
@@ -152,6 +170,9 @@ pub fn Layout.choice(cases: [(Str, Layout)]) -> Layout fails LayoutError {
 // A fixed number of items, each of which is tracked by itself.
 pub fn Layout.array(item: Layout, count: Size) -> Layout fails LayoutError {
   claim if succeeds { result.is_copyable() == item.is_copyable() }
+  claim if succeeds {
+    result.shape.form is :array(held, n) and identical(held, item) and n == count
+  }
 
   var hash = start_digest("array", count)
   hash.add(item.shape.digest)
@@ -194,7 +215,12 @@ pub fn Layout.move_plan(self) -> Text { "move {@size()} bytes\n" }
 // The steps of a cleanup, one to a line. Those for parts that are empty are skipped as it runs.
 pub fn Layout.cleanup_plan(self) -> Text { listing.text(@shape.steps, :cleaning_up) }
 
-fn Layout.of(take shape: Shape) -> Layout { Layout { shape: Frozen.of(shape) } }
+fn Layout.of(take shape: Shape) -> Layout {
+  proved require shape.has_room_for_parts(), shape.is_plain == shape.has_only_plain_parts()
+  proved require if shape.form is :record(parts) | :choice(parts) { parts.is_indexed() }
+
+  Layout { shape: Frozen.of(shape) }
+}
 
 fn Layout.of_resource(resource: Resource) -> Layout {
   Layout.of(Shape {
