@@ -19,6 +19,7 @@ pub type Layout { internal readonly shape: Frozen<Shape> }
   claim @shape.has_room_for_parts()
   claim @shape.is_plain == @shape.has_only_plain_parts()
   claim if @shape.form is :record(parts) | :choice(parts) { parts.is_indexed() }
+  claim plan.is_plan_for(@shape.steps, @shape.form)
 
 internal data Shape {
   form: Form,
@@ -218,6 +219,7 @@ pub fn Layout.cleanup_plan(self) -> Text { listing.text(@shape.steps, :cleaning_
 fn Layout.of(take shape: Shape) -> Layout {
   proved require shape.has_room_for_parts(), shape.is_plain == shape.has_only_plain_parts()
   proved require if shape.form is :record(parts) | :choice(parts) { parts.is_indexed() }
+  proved require plan.is_plan_for(shape.steps, shape.form)
 
   Layout { shape: Frozen.of(shape) }
 }

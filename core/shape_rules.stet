@@ -11,8 +11,20 @@ internal spec fn Shape.part_count(self) -> Int {
   }
 }
 
-internal inline spec fn Shape.part(self, i: Int) -> Layout {
+// How many layouts it was described with, itself included. It's why a recursion over parts ends.
+internal spec fn Shape.weight(self) -> Int {
+  claim result > 0
+
+  match @form {
+    :plain | :resource(_) => 1
+    :record(parts) | :choice(parts) => 1 + parts.list.sum(part => part.layout.shape.weight())
+    :array(item, _) => 1 + item.shape.weight()
+  }
+}
+
+internal spec fn Shape.part(self, i: Int) -> Layout {
   require 0 <= i < @part_count()
+  claim result.shape.weight() < @weight()
 
   match @form {
     :plain | :resource(_) => never
