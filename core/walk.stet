@@ -2,7 +2,8 @@
 
 import ./flags { Flags }
 import ./layout { Resource }
-import ./plan { Step }
+import ./memory { Memory, Slot }
+import ./plan { Action, Step }
 
 // `count` resources of one kind, which start at byte `at` and at `flag`, and are evenly spaced.
 internal data Run {
@@ -15,6 +16,11 @@ internal data Run {
 }
 
 inline fn Run.of(resource: Resource, step: Step, at: Int, flag: Int) -> Run {
+  proved require step.action is :own(held) and held == resource
+  claim every memory: Memory {
+    result.slots_from(0, memory) == step.reaches(memory, at, flag)
+  }
+
   Run {
     resource,
     at: at + step.at,
@@ -27,26 +33,61 @@ inline fn Run.of(resource: Resource, step: Step, at: Int, flag: Int) -> Run {
 
 // What's left of one plan: its steps, where they count from, and how many times the first of them
 // has been done.
-data Frame { steps: [Step], at: Int = 0, flag: Int = 0, done: Int = 0 }
+type Frame { steps: [Step], at: Int = 0, flag: Int = 0, done: Int = 0 }
+  // Only a nested plan is ever left partly done.
+  claim @done == 0
+    or (@steps.size > 0 and 0 < @done < @steps[0].count and @steps[0].action is not :own(_))
+
+inline fn Frame.new(steps: [Step], at: Int, flag: Int) -> Frame {
+  claim every memory: Memory {
+    result.remaining(memory) == plan.reached(steps, memory, at, flag)
+  }
+
+  Frame { steps, at, flag }
+}
+
+// Counts one more turn of the first step, and returns the byte and the flag where that turn starts.
+inline fn Frame.advance(edit self) -> (Int, Int) {
+  proved require @steps.size > 0, @steps[0].action is not :own(_)
+  claim every memory: Memory {
+    (old self).remaining(memory)
+      == (old self).steps[0].action.reaches(memory, result.0, result.1) + @remaining(memory)
+  }
+
+  step = @steps[0]
+  start = (@at + step.at + @done * step.stride, @flag + step.flag + @done * step.flag_stride)
+  @done += 1
+  if @done == step.count { self = Frame.new(@steps[1..], @at, @flag) }
+  start
+}
 
 // It keeps its own stack, so that layouts can nest to any depth. The top two frames are kept out of
 // the list, so most layouts never allocate it.
 internal type Walk { frame: Frame, caller: Frame, older: List<Frame> }
 
 internal inline fn Walk.new(steps: [Step], at: Size, flag: Size) -> Walk {
-  Walk { frame: Frame { steps, at, flag }, caller: Frame { steps: steps[..0] }, older: [] }
+  claim every memory: Memory {
+    result.remaining(memory) == plan.reached(steps, memory, at, flag)
+  }
+
+  Walk { frame: Frame.new(steps, at, flag), caller: Frame { steps: steps[..0] }, older: [] }
 }
 
-// Returns the next run, in the order of the bytes. A tag is only read if it's initialized, and only
-// its own case is entered. With no flags, everything is initialized.
+// Returns the next run, in the order of the bytes. With no flags, everything is initialized.
 internal inline fn Walk.next(edit self, bytes: [u8], flags: read Flags?) -> Run? {
+  spec memory = Memory { bytes, flags }
+  claim (old self).remaining(memory)
+    == if result is some(run) { run.slots_from(0, memory) + @remaining(memory) } else { [] }
+
   loop {
+    invariant @remaining(memory) == (old self).remaining(memory)
+
     if @frame.steps.is_empty() {
       if @caller.steps.is_empty() {
         @frame = try @older.pop()
       } else {
         @frame = @caller
-        @caller.steps = @caller.steps[..0]
+        @caller = Frame { steps: @frame.steps[..0] }
       }
 
       continue
@@ -54,33 +95,95 @@ internal inline fn Walk.next(edit self, bytes: [u8], flags: read Flags?) -> Run?
 
     step = @frame.steps[0]
     if step.action is :own(resource) {
-      @frame.steps = @frame.steps[1..]
+      prove @frame.remaining(memory)
+        == step.reaches(memory, @frame.at, @frame.flag)
+          + plan.reached(@frame.steps[1..], memory, @frame.at, @frame.flag)
+      @frame = Frame.new(@frame.steps[1..], @frame.at, @frame.flag)
       return Run.of(resource, step, @frame.at, @frame.flag)
     }
 
-    at = @frame.at + step.at + @frame.done * step.stride
-    flag = @frame.flag + step.flag + @frame.done * step.flag_stride
-    @frame.done += 1
-    if @frame.done == step.count {
-      @frame = Frame { ..@frame, steps: @frame.steps[1..], done: 0 }
-    }
-
-    steps: [Step] = match step.action {
-      :own(_) => panic("a run of resources was returned above")
-      :nest(part) => part.shape.steps
-      :switch(switch) => {
-        if flags is some(marks) and not marks.has(flag) { continue }
-        switch.cases[bytes.load_le32(at)].steps
-      }
-    }
-
+    (at, flag) = @frame.advance()
+    steps = nested_steps(step.action, bytes, flags, at, flag)
+    prove (old self).remaining(memory) == plan.reached(steps, memory, at, flag) + @remaining(memory)
     if steps.is_empty() { continue }
-    if steps is [only] and only.action is :own(resource) { return Run.of(resource, only, at, flag) }
-    if not @frame.steps.is_empty() {
-      if not @caller.steps.is_empty() { @older.push(@caller) }
-      @caller = @frame
+    if steps is [only] and only.action is :own(resource) {
+      prove plan.reached(steps, memory, at, flag) == only.reaches(memory, at, flag) by {
+        unfold plan.reached(steps, memory, at, flag) 2
+      }
+
+      return Run.of(resource, only, at, flag)
     }
 
-    @frame = Frame { steps, at, flag }
+    @enter(Frame.new(steps, at, flag))
   }
+}
+
+inline fn Walk.enter(edit self, take inner: Frame) {
+  claim every memory: Memory {
+    @remaining(memory) == inner.remaining(memory) + (old self).remaining(memory)
+  }
+
+  if not @frame.steps.is_empty() {
+    if not @caller.steps.is_empty() { @older.push(@caller) }
+    @caller = @frame
+  }
+
+  @frame = inner
+}
+
+// A tag is only read if it's initialized, and only its own case is entered.
+inline fn nested_steps(
+  action: Action,
+  bytes: [u8],
+  flags: read Flags?,
+  at: Int,
+  flag: Int,
+) -> [Step] {
+  from action
+  spec memory = Memory { bytes, flags }
+  claim plan.reached(result, memory, at, flag) == action.reaches(memory, at, flag)
+
+  match action {
+    :own(_) => panic("a resource has no nested plan")
+    :nest(part) => part.shape.steps
+    :switch(switch) => {
+      if flags is some(marks) and not marks.has(flag) { return [] }
+      tag = bytes.load_le32(at)
+      prove tag == memory.tag(at) by { unfold memory.tag(at) }
+      switch.cases[tag].steps
+    }
+  }
+}
+
+// The claims above are written in terms of these.
+
+// The run's initialized resources, from the one at this position on.
+internal spec fn Run.slots_from(self, i: Int, memory: Memory) -> [Slot] {
+  Action.own(@resource).repeated(
+    @count - i,
+    @stride,
+    @flag_stride,
+    memory,
+    @at + i * @stride,
+    @flag + i * @flag_stride,
+  )
+}
+
+// The initialized resources that are still to be found.
+internal spec fn Walk.remaining(self, memory: Memory) -> [Slot] {
+  @frame.remaining(memory) + @caller.remaining(memory) + remaining_in(@older, memory)
+}
+
+spec fn remaining_in(frames: [Frame], memory: Memory) -> [Slot] {
+  if frames.size == 0 { return [] }
+  frames[frames.size - 1].remaining(memory) + remaining_in(frames[..frames.size - 1], memory)
+}
+
+spec fn Frame.remaining(self, memory: Memory) -> [Slot] {
+  if @steps.size == 0 { return [] }
+  step = @steps[0]
+  at = @at + step.at + @done * step.stride
+  flag = @flag + step.flag + @done * step.flag_stride
+  step.action.repeated(step.count - @done, step.stride, step.flag_stride, memory, at, flag)
+    + plan.reached(@steps[1..], memory, @at, @flag)
 }
