@@ -1,5 +1,8 @@
 // What a host does to its resources when a plan asks.
 
+import ./history { History, grows_by, one_copy, one_release }
+import ./layout { Resource }
+
 // Each operation gets the `kind` that the field was described with, and the field's handle. The
 // package gives no meaning to either number, and 0 is a handle like any other.
 //
@@ -10,14 +13,37 @@
 pub trait Host: Any {
   type Failure
 
+  // Only proofs use this, and you can leave it out. To prove something about a host of yours, have
+  // it return what the host has done so far.
+  spec history(self) -> History? { none }
+
   // Returns the handle of a new buffer with the same contents.
   clone_buffer(edit self, kind: u32, handle: u64) -> u64 fails Self.Failure
+    claim grows_by(
+      (old self).history(),
+      @history(),
+      if succeeds { one_copy(buffer(kind), handle, result) } else { History {} },
+    )
+
   free_buffer(edit self, kind: u32, handle: u64)
+    claim grows_by((old self).history(), @history(), one_release(buffer(kind), handle))
 
   // These raise and lower a counted handle's count by one.
   retain(edit self, kind: u32, handle: u64) fails Self.Failure
+    claim grows_by(
+      (old self).history(),
+      @history(),
+      if succeeds { one_copy(counted(kind), handle, handle) } else { History {} },
+    )
+
   release(edit self, kind: u32, handle: u64)
+    claim grows_by((old self).history(), @history(), one_release(counted(kind), handle))
 
   // Disposes of an uncopyable resource.
   destroy(edit self, kind: u32, handle: u64)
+    claim grows_by((old self).history(), @history(), one_release(uncopyable(kind), handle))
 }
+
+spec fn buffer(kind: u32) -> Resource { Resource { ownership: :buffer, kind } }
+spec fn counted(kind: u32) -> Resource { Resource { ownership: :counted, kind } }
+spec fn uncopyable(kind: u32) -> Resource { Resource { ownership: :uncopyable, kind } }

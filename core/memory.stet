@@ -2,6 +2,7 @@
 // Plans are judged against this, so nothing here may read one.
 
 import ./flags { Flags }
+import ./history { Reference }
 import ./layout { Resource, Shape }
 
 // With no flags, everything is initialized.
@@ -22,6 +23,10 @@ internal spec fn Memory.tag(self, at: Int) -> u32 {
 internal spec fn Memory.handle(self, at: Int) -> u64 {
   opaque
   if 0 <= at and at + 8 <= @bytes.size <= 1 << 48 { @bytes.load_le64(at) } else { 0 }
+}
+
+internal spec fn Memory.references(self, slots: [Slot]) -> [Reference] {
+  slots.map(slot => Reference { resource: slot.resource, handle: @handle(slot.at) })
 }
 
 // The resources that are initialized and active in the part at this byte and this flag, in the

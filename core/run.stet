@@ -1,8 +1,11 @@
 // Runs a layout's plans, and makes their calls to the host.
 
 import ./flags { Flags }
+import ./history { History, grows_by }
 import ./host { Host }
 import ./layout { Layout, Resource }
+import ./memory { Memory, Slot }
+import ./plan
 import ./walk { Walk }
 
 // Releases each initialized resource of the part that starts at this byte and this flag.
@@ -14,11 +17,37 @@ internal fn clean_up<H: Host>(
   flags: Flags,
   edit host: H,
 ) {
+  spec memory = Memory { bytes, flags }
+  claim if plan.has_no_collision(layout) {
+    grows_by((old host).history(), host.history(), History {
+      released: memory.references(memory.slots(layout.shape, at, flag)),
+    })
+  }
+
+  proof if plan.has_no_collision(layout) { plan.plan_is_right(layout, memory, at, flag) }
+  spec all = plan.reached(layout.shape.steps, memory, at, flag)
+  spec var done: List<Slot> = []
   var rest = Walk.new(layout.shape.steps, at, flag)
   while rest.next(bytes, flags) is some(run) {
+    invariant done + rest.remaining(memory) == all
+    invariant grows_by((old host).history(), host.history(), History {
+      released: memory.references(done),
+    })
+
     var slot_at = run.at, slot_flag = run.flag
-    for _ in 0..run.count {
-      if flags.has(slot_flag) { release(run.resource, bytes.load_le64(slot_at), edit host) }
+    for i in 0..run.count {
+      invariant slot_at == run.at + i * run.stride and slot_flag == run.flag + i * run.flag_stride
+      invariant done + run.slots_from(i, memory) + rest.remaining(memory) == all
+      invariant grows_by((old host).history(), host.history(), History {
+        released: memory.references(done),
+      })
+
+      proof walk.run_goes_on(run, i, memory)
+      if flags.has(slot_flag) {
+        release(run.resource, bytes.load_le64(slot_at), edit host)
+        spec done += [Slot { resource: run.resource, at: slot_at }]
+      }
+
       slot_at += run.stride
       slot_flag += run.flag_stride
     }
@@ -99,6 +128,8 @@ inline fn acquire<H: Host>(resource: Resource, handle: u64, edit host: H) -> u64
 }
 
 inline fn release<H: Host>(resource: Resource, handle: u64, edit host: H) {
+  claim grows_by((old host).history(), host.history(), history.one_release(resource, handle))
+
   match resource.ownership {
     :buffer => host.free_buffer(resource.kind, handle)
     :counted => host.release(resource.kind, handle)

@@ -187,3 +187,13 @@ spec fn Frame.remaining(self, memory: Memory) -> [Slot] {
   step.action.repeated(step.count - @done, step.stride, step.flag_stride, memory, at, flag)
     + plan.reached(@steps[1..], memory, @at, @flag)
 }
+
+internal proof fn run_goes_on(run: Run, i: Int, memory: Memory) {
+  require i < run.count
+  claim run.slots_from(i, memory)
+    == if memory.is_set(run.flag + i * run.flag_stride) {
+      [Slot { resource: run.resource, at: run.at + i * run.stride }] + run.slots_from(i + 1, memory)
+    } else {
+      run.slots_from(i + 1, memory)
+    }
+}
