@@ -23,6 +23,15 @@ pub spec fn grows_by(before: History?, after: History?, added: History) -> Bool 
   }
 }
 
+// If the host keeps a history, it has released just what it has acquired since `before`.
+pub spec fn is_undone(before: History?, after: History?) -> Bool {
+  if before is some(was) {
+    after is some(now)
+      and was.acquired.is_prefix_of(now.acquired)
+      and now.released == was.released + now.acquired[was.acquired.size..]
+  }
+}
+
 pub spec fn one_copy(resource: Resource, handle: u64, new_handle: u64) -> History {
   History {
     copied: [Reference { resource, handle }],

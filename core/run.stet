@@ -1,11 +1,14 @@
 // Runs a layout's plans, and makes their calls to the host.
 
+part proofs/run
+
 import ./flags { Flags }
 import ./history { History, grows_by }
 import ./host { Host }
 import ./layout { Layout, Resource }
 import ./memory { Memory, Slot }
 import ./plan
+import ./view { View }
 import ./walk { Walk }
 
 // Releases each initialized resource of the part that starts at this byte and this flag.
@@ -63,6 +66,18 @@ internal inline fn duplicate<H: Host>(
   to: Size,
   edit host: H,
 ) fails H.Failure {
+  spec end = to + layout.shape.size
+  claim view.differ_only_in(target, old target, to, end)
+  claim from + layout.shape.size <= source.size and end <= target.size
+  claim copy_ended(
+    succeeds,
+    layout,
+    source[from..from + layout.shape.size],
+    target[to..end],
+    (old host).history(),
+    host.history(),
+  )
+
   size = layout.size()
   target[to..to + size].copy_from(source[from..from + size])
   acquire_all(layout, source[from..from + size], edit target[to..to + size], edit host)
@@ -76,6 +91,18 @@ internal inline fn duplicate_within<H: Host>(
   to: Size,
   edit host: H,
 ) fails H.Failure {
+  spec end = to + layout.shape.size
+  claim view.differ_only_in(bytes, old bytes, to, end)
+  claim from + layout.shape.size <= bytes.size and end <= bytes.size
+  claim copy_ended(
+    succeeds,
+    layout,
+    (old bytes)[from..from + layout.shape.size],
+    bytes[to..end],
+    (old host).history(),
+    host.history(),
+  )
+
   if from < to {
     duplicate(layout, bytes[..to], from, edit bytes[to..], 0, edit host)
   } else {
@@ -89,35 +116,111 @@ internal inline fn duplicate_within<H: Host>(
 // The tags are read from `source`, so the handles that this stores can't change where it goes.
 internal fn acquire_all<H: Host>(layout: Layout, source: [u8], edit target: [u8], edit host: H)
     fails H.Failure {
-  var rest = Walk.new(layout.shape.steps, 0, 0)
+  proved require target == source
+  claim copy_ended(succeeds, layout, source, target, (old host).history(), host.history())
+
+  spec before = host.history()
+  spec original = view.of_bytes(layout, source)
+  spec memory = original.memory
+  spec all = plan.reached(layout.shape.steps, memory, 0, 0)
+  spec is_right = all == original.slots()
+  spec var done: List<Slot> = []
+  proof if plan.has_no_collision(layout) { plan.plan_is_right(layout, memory, 0, 0) }
+  proof copy_starts(source, before)
+
+  var rest = Walk.new(layout.shape.steps, 0, 0), acquired = 0
   while rest.next(source, none) is some(run) {
+    invariant acquired == done.size and done + rest.remaining(memory) == all
+    invariant if is_right { has_copied(done, source, target, before, host.history()) }
+
     var at = run.at
-    for _ in 0..run.count {
+    for i in 0..run.count {
+      invariant acquired == done.size and at == run.at + i * run.stride
+      invariant done + run.slots_from(i, memory) + rest.remaining(memory) == all
+      invariant if is_right { has_copied(done, source, target, before, host.history()) }
+
+      spec then = host.history()
+      spec was = target
       handle = acquire(run.resource, source.load_le64(at), edit host) catch problem {
-        undo(layout, source, target, at, edit host)
+        undo(layout, source, target, acquired, edit host)
+        prove all[..acquired] == done
+        proof if is_right {
+          copy_is_undone(done, source, target, before, then, host.history())
+        }
+
         fail problem
       }
 
       target.store_le64(at, handle)
+      spec slot = Slot { resource: run.resource, at }
+      proof walk.run_goes_on(run, i, memory)
+      proof if is_right {
+        next_slot_is_later(
+          original,
+          done,
+          slot,
+          run.slots_from(i + 1, memory) + rest.remaining(memory),
+        )
+        prove Memory { bytes: target, flags: none }.handle(at) == handle
+        prove memory.handle(at) == source.load_le64(at)
+        copy_goes_on(done, slot, source, was, target, before, then, host.history())
+      }
+
+      spec done += [slot]
+      acquired += 1
       at += run.stride
     }
   }
+
+  proof if is_right and source.size == layout.shape.size {
+    copy_ends(layout, source, target, before, host.history())
+  }
 }
 
-// Releases the handles in `target` that are before the byte `reached`. The rest are the source's.
-fn undo<H: Host>(layout: Layout, source: [u8], target: [u8], reached: Int, edit host: H) {
-  var rest = Walk.new(layout.shape.steps, 0, 0)
+// Releases the first `count` handles in `target`. The rest are still the source's.
+fn undo<H: Host>(layout: Layout, source: [u8], target: [u8], count: Int, edit host: H) {
+  spec memory = Memory { bytes: source, flags: none }
+  spec twin = Memory { bytes: target, flags: none }
+  spec all = plan.reached(layout.shape.steps, memory, 0, 0)
+  proved require 0 <= count <= all.size
+  claim grows_by((old host).history(), host.history(), History {
+    released: twin.references(all[..count]),
+  })
+
+  spec var done: List<Slot> = []
+  var rest = Walk.new(layout.shape.steps, 0, 0), released = 0
   while rest.next(source, none) is some(run) {
+    invariant done.size == released and released <= count and done + rest.remaining(memory) == all
+    invariant grows_by((old host).history(), host.history(), History {
+      released: twin.references(done),
+    })
+
     for i in 0..run.count {
+      invariant done.size == released and released <= count
+      invariant done + run.slots_from(i, memory) + rest.remaining(memory) == all
+      invariant grows_by((old host).history(), host.history(), History {
+        released: twin.references(done),
+      })
+
+      prove all[..released] == done
+      if released == count { return }
       at = run.at + i * run.stride
-      if at == reached { return }
       release(run.resource, target.load_le64(at), edit host)
+      released += 1
+      proof walk.run_goes_on(run, i, memory)
+      spec done += [Slot { resource: run.resource, at }]
     }
   }
 }
 
 // Returns the handle that a copy is to hold.
 inline fn acquire<H: Host>(resource: Resource, handle: u64, edit host: H) -> u64 fails H.Failure {
+  claim grows_by(
+    (old host).history(),
+    host.history(),
+    if succeeds { history.one_copy(resource, handle, result) } else { History {} },
+  )
+
   match resource.ownership {
     :buffer => return host.clone_buffer(resource.kind, handle)
     :counted => host.retain(resource.kind, handle)
@@ -134,5 +237,32 @@ inline fn release<H: Host>(resource: Resource, handle: u64, edit host: H) {
     :buffer => host.free_buffer(resource.kind, handle)
     :counted => host.release(resource.kind, handle)
     :uncopyable => host.destroy(resource.kind, handle)
+  }
+}
+
+// The claims above are written in terms of these.
+
+// The host copied each of the original's resources once, and the twin owns just those copies.
+internal spec fn was_copied(twin: View, original: View, before: History?, now: History?) -> Bool {
+  twin.is_copy_of(original) and grows_by(before, now, History {
+    copied: original.references(),
+    acquired: twin.references(),
+  })
+}
+
+internal spec fn copy_ended(
+  has_succeeded: Bool,
+  layout: Layout,
+  source: [u8],
+  target: [u8],
+  before: History?,
+  now: History?,
+) -> Bool {
+  if plan.has_no_collision(layout) and source.size == layout.shape.size {
+    if has_succeeded {
+      was_copied(view.of_bytes(layout, target), view.of_bytes(layout, source), before, now)
+    } else {
+      history.is_undone(before, now)
+    }
   }
 }

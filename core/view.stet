@@ -8,6 +8,11 @@ import ./memory { Memory, Slot }
 
 internal spec data View { memory: Memory, layout: Layout, at: Int = 0, flag: Int = 0 }
 
+// A whole part that has just these bytes.
+internal spec fn of_bytes(layout: Layout, bytes: [u8]) -> View {
+  View { memory: Memory { bytes, flags: none }, layout }
+}
+
 internal spec fn View.end(self) -> Int { @at + @layout.shape.size }
 internal spec fn View.end_flag(self) -> Int { @flag + @layout.shape.flag_count }
 internal spec fn View.fits(self) -> Bool { 0 <= @at and @end() <= @memory.bytes.size <= 1 << 48 }
@@ -87,3 +92,7 @@ internal spec fn View.byte(self, i: Int) -> u8 {
 }
 
 internal spec fn View.mark(self, i: Int) -> Bool { @memory.is_set(@flag + i) }
+
+internal spec fn differ_only_in(one: [u8], other: [u8], start: Int, end: Int) -> Bool {
+  one.size == other.size and every i in 0..one.size { start <= i < end or one[i] == other[i] }
+}
