@@ -1,21 +1,28 @@
 // A place is a part of a layout, resolved ahead of time so that using it needs no search.
 
 import ./layout { Digest, Layout, Part }
+import ./memory { Memory }
+import ./site { Site }
 
 // A field, a case or an item at any depth, or a whole value. It works with every value of the
 // layout that it came from.
 pub type Place {
-  internal root: Digest,
+  internal readonly root: Digest,
   pub readonly layout: Layout,
-  internal at: Size = 0,
-  internal flag: Size = 0,
+  internal readonly at: Size = 0,
+  internal readonly flag: Size = 0,
 
   // The innermost case that has to be active for it to exist.
-  internal condition: Frozen<Condition>? = none,
+  internal readonly condition: Frozen<Condition>? = none,
 
   // It's all that this case holds, and not something inside that.
-  internal is_case: Bool = false,
+  internal readonly is_case: Bool = false,
+  internal readonly site: ProofOnly<Site>,
 }
+  claim @root == @site.root().shape.digest and identical(@layout, @site.layout())
+  claim @at == @site.at() and @flag == @site.flag()
+  claim @is_case == @site.is_case()
+  claim is_condition_for(@condition, @site)
 
 // The choice that starts at this byte and has these flags must have this tag, and any case
 // around it must be active too. Places share these, so finding a part allocates only for a case.
@@ -34,14 +41,30 @@ NoSuchPart is Shown {
 }
 
 internal fn find(root: Layout, path: Str) -> Place fails NoSuchPart {
-  var place = Place { root: root.shape.digest, layout: root }
+  claim if succeeds { identical(result.site.root(), root) }
+  claim if path.is_empty() { succeeds and result.site is :whole(_) }
+
+  var place = Place { root: root.shape.digest, layout: root, site: proof_only(:whole(root)) }
   if path.is_empty() { return place }
-  for name in path.split('.') { place.enter(name) }
+  for name in path.split('.') {
+    invariant identical(place.site.root(), root)
+
+    place.enter(name)
+  }
+
   place
 }
 
 // The field or the case with this name, which may have dots in it.
 pub fn Place.part(self, name: Str) -> Place fails NoSuchPart {
+  claim if succeeds {
+    result.site is :inside(parent, i) and identical(parent, @site) and is_named(@layout, i, name)
+  }
+
+  claim if fails {
+    every i in 0..@layout.shape.part_count() { not is_named(@layout, i, name) }
+  }
+
   var place = copy self
   place.enter(name)
   place
@@ -49,6 +72,9 @@ pub fn Place.part(self, name: Str) -> Place fails NoSuchPart {
 
 // An item of an array, counting from 0.
 pub fn Place.item(self, index: Int) -> Place fails NoSuchPart {
+  claim succeeds == (@layout.shape.form is :array(_, count) and 0 <= index < count)
+  claim if succeeds { identical(result.site, Site.inside(@site, index)) }
+
   var place = copy self
   if not place.enter_item(index) { fail NoSuchPart { name: "{index}" } }
   place
@@ -62,19 +88,11 @@ fn Place.enter(edit self, name: Str) fails NoSuchPart {
   match shape.form {
     :record(fields) => {
       position = fields.positions.get(name) else fail NoSuchPart { name }
-      @enter_part(fields.list[position], is_case: false)
+      @enter_part(fields.list, position, is_case: false)
     }
     :choice(cases) => {
       position = cases.positions.get(name) else fail NoSuchPart { name }
-      @condition = Frozen.of(Condition {
-        at: @at,
-        flag: @flag,
-        end_flag: @end_flag(),
-        tag: u32(position),
-        outer: @condition,
-      })
-
-      @enter_part(cases.list[position], is_case: true)
+      @enter_part(cases.list, position, is_case: true)
     }
     :array(_, _) => {
       index = name.to_int() else fail NoSuchPart { name }
@@ -84,7 +102,22 @@ fn Place.enter(edit self, name: Str) fails NoSuchPart {
   }
 }
 
-fn Place.enter_part(edit self, part: Part, is_case: Bool) {
+fn Place.enter_part(edit self, parts: [Part], position: Size, is_case: Bool) {
+  proved require @layout.shape.form is :record(own) | :choice(own) and identical(own.list, parts)
+  proved require is_case == (@layout.shape.form is :choice(_))
+
+  if is_case {
+    @condition = Frozen.of(Condition {
+      at: @at,
+      flag: @flag,
+      end_flag: @end_flag(),
+      tag: u32(position),
+      outer: @condition,
+    })
+  }
+
+  part = parts[position]
+  @site = proof_only(:inside(@site, position))
   @at += part.at
   @flag += part.flag
   @layout = part.layout
@@ -95,9 +128,53 @@ fn Place.enter_part(edit self, part: Part, is_case: Bool) {
 fn Place.enter_item(edit self, index: Int) -> Bool {
   :array(item, count) = @layout.shape.form else return false
   if not 0 <= index < count { return false }
+  @site = proof_only(:inside(@site, index))
   @at += index * item.shape.size
   @flag += index * item.shape.flag_count
   @layout = item
   @is_case = false
   true
+}
+
+// The claims above are written in terms of these.
+
+spec fn is_named(layout: Layout, i: Int, name: Str) -> Bool {
+  0 <= i < layout.shape.part_count() and match layout.shape.form {
+    :record(parts) | :choice(parts) => parts.list[i].name == name
+    else => name.to_int() is some(index) and index == i
+  }
+}
+
+// There's one link for each case on the way to the site.
+internal spec fn is_condition_for(condition: Frozen<Condition>?, site: Site) -> Bool {
+  :inside(parent, i) = site else return condition is none
+  if not 0 <= i < parent.layout().shape.part_count() { return false }
+  if not site.is_case() { return is_condition_for(condition, parent) }
+
+  condition is some(choice)
+    and choice.at == parent.at()
+    and choice.flag == parent.flag()
+    and choice.tag == i
+    and choice.end_flag == parent.flag() + parent.layout().shape.flag_count
+    and is_condition_for(choice.outer, parent)
+}
+
+internal spec fn is_met(condition: Frozen<Condition>?, memory: Memory) -> Bool {
+  choice = condition else return true
+  memory.is_set(choice.flag)
+    and memory.tag(choice.at) == choice.tag
+    and is_met(choice.outer, memory)
+}
+
+internal proof fn condition_is_right(condition: Frozen<Condition>?, site: Site, memory: Memory) {
+  require is_condition_for(condition, site)
+  claim is_met(condition, memory) == site.is_active(memory)
+
+  if site is :inside(parent, _) {
+    if site.is_case() and condition is some(choice) {
+      condition_is_right(choice.outer, parent, memory)
+    } else {
+      condition_is_right(condition, parent, memory)
+    }
+  }
 }

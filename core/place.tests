@@ -4,6 +4,12 @@ fn sample() -> Layout {
   Layout.record([("a.b", Layout.plain(1)), ("cells", Layout.array(cell, 3))])
 }
 
+// A Place has no `==`, since its site is only for proofs. These are all of its other fields.
+fn Place.is_same(self, other: Place) -> Bool {
+  (@root, @layout, @at, @flag, @condition, @is_case)
+    == (other.root, other.layout, other.at, other.flag, other.condition, other.is_case)
+}
+
 test "a path goes through fields, items and cases" {
   text = sample().place("cells.2.pair.text")
   expect text.layout.is_same(Layout.buffer())
@@ -16,7 +22,7 @@ test "a path goes through fields, items and cases" {
 test "a place can also be reached a step at a time" {
   whole = sample().place()
   expect whole.layout.is_same(sample())
-  expect whole.part("cells").item(1).part("pair") == sample().place("cells.1.pair")
+  expect whole.part("cells").item(1).part("pair").is_same(sample().place("cells.1.pair"))
   expect whole.part("a.b").layout.size() == 1
 }
 

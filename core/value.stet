@@ -4,14 +4,20 @@
 // when none is. For that, selecting a case also sets the flags that only longer cases would use.
 // The bytes of an empty part mean nothing, and may still hold handles that it no longer owns.
 
+part value_rules
+
 import ./flags { Flags }
 import ./host { Host }
 import ./layout { Layout }
-import ./place { Condition, Place }
+import ./memory { Memory }
+import ./place { Condition, Place, condition_is_right, is_met }
 import ./run
+import ./view { View }
 
 // It can't be dropped or duplicated. The only way to end one is `clean_up`.
 pub unique type Value { pub readonly layout: Layout, bytes: List<u8>, flags: Flags } must finish
+  claim @bytes.size == @layout.shape.size and @layout.shape.flag_count <= @flags.room()
+  claim every method { identical(@layout, old @layout) }
 
 // A part that has no bytes is always whole, and can still be stored to. A choice that has a case
 // selected is at least partial.
@@ -38,6 +44,8 @@ Refusal is Shown {
 
 // A value with nothing initialized.
 pub fn Value.new(layout: Layout) -> Value {
+  claim identical(result.layout, layout) and result.whole().holds_none()
+
   Value {
     layout,
     bytes: List.filled(layout.size(), u8(0)),
@@ -68,7 +76,18 @@ pub fn Value.scoped<H: Host, R: Owned + Any, E>(
 }
 
 pub fn Value.status(self, place: Place) -> Status fails Refusal {
+  claim succeeds == @accepts(place)
+  claim if succeeds {
+    match result {
+      :inactive => not @is_active(place)
+      :whole => @has_whole(place)
+      :empty => @has_empty(place) and not @holds_all(place)
+      :partial => @is_active(place) and not @holds_all(place) and not @holds_none(place)
+    }
+  }
+
   if place.root != @layout.shape.digest { fail :foreign_place }
+  proof condition_is_right(place.condition, place.site, @memory())
   if not @meets(place.condition) { return :inactive }
   if @is_whole(place) { :whole } else if @is_empty(place) { :empty } else { :partial }
 }
@@ -77,6 +96,8 @@ pub fn Value.status(self, place: Place) -> Status fails Refusal {
 pub fn Value.clear<H: Host>(edit self, place: Place, edit host: H) fails Refusal {
   claim if fails { identical(self, old self) and identical(host, old host) }
   claim if succeeds { @holds_none(place) }
+  claim succeeds == (old self).is_active(place)
+  claim @bytes == old @bytes and @keeps_other_flags(old self, place)
 
   @check_active(place)
   run.clean_up(place.layout, place.at, place.flag, @bytes, @flags, edit host)
@@ -86,6 +107,12 @@ pub fn Value.clear<H: Host>(edit self, place: Place, edit host: H) fails Refusal
 // Initializes or overwrites a place that holds only plain bytes, even in a record or an array.
 pub fn Value.write(edit self, place: Place, bytes: [u8]) fails Refusal {
   claim if fails { identical(self, old self) }
+  claim succeeds
+    == (place.layout.shape.is_plain
+      and bytes.size == place.layout.shape.size
+      and (old self).is_active(place))
+  claim if succeeds { @holds_all(place) and @has_bytes(place, bytes) }
+  claim @differs_only_at(old self, place)
 
   if not place.layout.shape.is_plain { fail :not_plain }
   if bytes.size != place.layout.size() { fail :wrong_size }
@@ -96,6 +123,8 @@ pub fn Value.write(edit self, place: Place, bytes: [u8]) fails Refusal {
 
 pub fn Value.read(self, place: Place) -> [u8] fails Refusal {
   from self
+  claim succeeds == (place.layout.shape.is_plain and @has_whole(place))
+  claim if succeeds { @has_bytes(place, result) }
 
   if not place.layout.shape.is_plain { fail :not_plain }
   @check_whole(place)
@@ -106,6 +135,9 @@ pub fn Value.read(self, place: Place) -> [u8] fails Refusal {
 pub fn Value.put_handle(edit self, place: Place, handle: u64) fails Refusal {
   claim if fails { identical(self, old self) }
   claim if succeeds { (old self).holds_none(place) and @holds_all(place) }
+  claim succeeds == (place.layout.shape.form is :resource(_) and (old self).has_empty(place))
+  claim if succeeds { @memory().handle(place.at) == handle }
+  claim @differs_only_at(old self, place)
 
   if place.layout.shape.form is not :resource(_) { fail :not_resource }
   @check_empty(place)
@@ -115,6 +147,9 @@ pub fn Value.put_handle(edit self, place: Place, handle: u64) fails Refusal {
 
 // Shows a resource, which the value goes on owning.
 pub fn Value.handle(self, place: Place) -> u64 fails Refusal {
+  claim succeeds == (place.layout.shape.form is :resource(_) and @has_whole(place))
+  claim if succeeds { result == @memory().handle(place.at) }
+
   if place.layout.shape.form is not :resource(_) { fail :not_resource }
   @check_whole(place)
   @bytes.load_le64(place.at)
@@ -124,6 +159,9 @@ pub fn Value.handle(self, place: Place) -> u64 fails Refusal {
 pub fn Value.take_handle(edit self, place: Place) -> u64 fails Refusal {
   claim if fails { identical(self, old self) }
   claim if succeeds { (old self).holds_all(place) and @holds_none(place) }
+  claim succeeds == (place.layout.shape.form is :resource(_) and (old self).has_whole(place))
+  claim if succeeds { result == (old self).memory().handle(place.at) }
+  claim @bytes == old @bytes and @keeps_other_flags(old self, place)
 
   handle = @handle(place)
   @mark(place, false)
@@ -134,11 +172,16 @@ pub fn Value.take_handle(edit self, place: Place) -> u64 fails Refusal {
 // change cases.
 pub fn Value.select(edit self, case: Place) fails Refusal {
   claim if fails { identical(self, old self) }
+  claim succeeds == (old self).can_select(case)
+  claim if succeeds {
+    case.condition is some(chosen) and @has_selected(old self, case, chosen.value)
+  }
 
   if not case.is_case { fail :not_case }
   if case.root != @layout.shape.digest { fail :foreign_place }
 
   choice = case.condition else panic("a case has a condition")
+  proof if case.site is :inside(parent, _) { condition_is_right(choice.outer, parent, @memory()) }
   if not @meets(choice.outer) { fail :inactive }
   if @flags.has(choice.flag) { fail :occupied }
   @bytes.store_le32(choice.at, choice.tag)
@@ -148,6 +191,10 @@ pub fn Value.select(edit self, case: Place) fails Refusal {
 
 // The position of a choice's active case, counting from 0, or none if the choice is empty.
 pub fn Value.selected(self, choice: Place) -> Int? fails Refusal {
+  claim succeeds == (choice.layout.shape.form is :choice(_) and @is_active(choice))
+  claim if succeeds { (result is none) == not @flags.is_set(choice.flag) }
+  claim if succeeds and result is some(tag) { tag == @view(choice).tag() }
+
   if choice.layout.shape.form is not :choice(_) { fail :not_choice }
   @check_active(choice)
   if @flags.has(choice.flag) { Int(@bytes.load_le32(choice.at)) } else { none }
@@ -158,6 +205,14 @@ pub fn Value.move_from(edit self, target: Place, edit source: Value, part: Place
   claim if fails { identical(self, old self) and identical(source, old source) }
   claim if succeeds { (old source).holds_all(part) and source.holds_none(part) }
   claim if succeeds { (old self).holds_none(target) and @holds_all(target) }
+  claim succeeds == can_transfer(old self, target, old source, part)
+  claim if succeeds and identical(target.layout, part.layout) {
+    @view(target).is_same_as((old source).view(part))
+  }
+
+  claim @differs_only_at(old self, target)
+  claim identical(source.layout, (old source).layout)
+  claim source.bytes == (old source).bytes and source.keeps_other_flags(old source, part)
 
   check_transfer(self, target, source, part)
   @bytes[target.at..target.end()].copy_from(source.bytes[part.at..part.end()])
@@ -170,9 +225,20 @@ pub fn Value.move_within(edit self, target: Place, part: Place) fails Refusal {
   claim if fails { identical(self, old self) }
   claim if succeeds { (old self).holds_all(part) and @holds_none(part) }
   claim if succeeds { (old self).holds_none(target) and @holds_all(target) }
+  claim succeeds == can_transfer(old self, target, old self, part)
+  claim if succeeds and identical(target.layout, part.layout) {
+    @view(target).is_same_as((old self).view(part))
+  }
+
+  claim view.differ_only_in(@bytes, old @bytes, target.at, target.end())
+  claim every flag in 0..@flags.room() {
+    has_flag(target, flag)
+      or has_flag(part, flag)
+      or @flags.is_set(flag) == (old @flags).is_set(flag)
+  }
 
   check_transfer(self, target, self, part)
-  @bytes.copy_items(part.at, target.at, part.layout.size())
+  @bytes.copy_items(part.at, target.at, target.layout.size())
   @mark(part, false)
   @mark(target, true)
 }
@@ -184,6 +250,8 @@ pub fn Value.clone<H: Host>(self, edit host: H) -> Value fails Refusal | H.Failu
   claim if succeeds {
     every flag in 0..@layout.shape.flag_count { @flags.is_set(flag) and result.flags.is_set(flag) }
   }
+
+  claim (fails Refusal(_)) == not (@layout.is_copyable() and @whole().holds_all())
 
   if not @layout.is_copyable() { fail :uncopyable }
   if not @flags.are_all(0, @layout.shape.flag_count, true) { fail :not_whole }
@@ -204,9 +272,13 @@ pub fn Value.copy_from<H: Host>(edit self, target: Place, source: Value, part: P
     source.holds_all(part) and (old self).holds_none(target) and @holds_all(target)
   }
 
+  claim (fails Refusal(_))
+    == not (part.layout.is_copyable() and can_transfer(old self, target, source, part))
+  claim @differs_only_at(old self, target)
+
   if not part.layout.is_copyable() { fail :uncopyable }
   check_transfer(self, target, source, part)
-  run.duplicate(part.layout, source.bytes, part.at, edit @bytes, target.at, edit host)
+  run.duplicate(target.layout, source.bytes, part.at, edit @bytes, target.at, edit host)
   @mark(target, true)
 }
 
@@ -220,14 +292,20 @@ pub fn Value.copy_within<H: Host>(edit self, target: Place, part: Place, edit ho
     (old self).holds_all(part) and (old self).holds_none(target) and @holds_all(target)
   }
 
+  claim (fails Refusal(_))
+    == not (part.layout.is_copyable() and can_transfer(old self, target, old self, part))
+  claim @differs_only_at(old self, target)
+
   if not part.layout.is_copyable() { fail :uncopyable }
   check_transfer(self, target, self, part)
-  run.duplicate_within(part.layout, edit @bytes, part.at, target.at, edit host)
+  run.duplicate_within(target.layout, edit @bytes, part.at, target.at, edit host)
   @mark(target, true)
 }
 
 // A whole part and an empty one can't overlap, unless they have no bytes.
 fn check_transfer(receiver: Value, target: Place, source: Value, part: Place) fails Refusal {
+  claim succeeds == can_transfer(receiver, target, source, part)
+
   if not target.layout.is_same(part.layout) { fail :wrong_layout }
   source.check_whole(part)
   receiver.check_empty(target)
@@ -235,8 +313,15 @@ fn check_transfer(receiver: Value, target: Place, source: Value, part: Place) fa
 
 // An inner tag may be another case's bytes, but then an outer one doesn't match.
 fn Value.meets(self, innermost: Frozen<Condition>?) -> Bool {
+  claim result == is_met(innermost, @memory())
+
   var choice: read Condition = (innermost else return true).value
   loop {
+    invariant is_met(innermost, @memory())
+      == (@flags.is_set(choice.flag)
+        and @memory().tag(choice.at) == choice.tag
+        and is_met(choice.outer, @memory()))
+
     if not @flags.has(choice.flag) or @bytes.load_le32(choice.at) != choice.tag { return false }
     choice = (choice.outer else return true).value
   }
@@ -253,26 +338,23 @@ fn Value.mark(edit self, place: Place, is_whole: Bool) {
 }
 
 fn Value.check_active(self, place: Place) fails Refusal {
+  claim succeeds == @is_active(place)
+
   if place.root != @layout.shape.digest { fail :foreign_place }
+  proof condition_is_right(place.condition, place.site, @memory())
   if not @meets(place.condition) { fail :inactive }
 }
 
 fn Value.check_whole(self, place: Place) fails Refusal {
+  claim succeeds == @has_whole(place)
+
   @check_active(place)
   if not @is_whole(place) { fail :not_whole }
 }
 
 fn Value.check_empty(self, place: Place) fails Refusal {
+  claim succeeds == @has_empty(place)
+
   @check_active(place)
   if not @is_empty(place) { fail :occupied }
-}
-
-// The claims above are written in terms of these.
-
-spec fn Value.holds_all(self, place: Place) -> Bool {
-  every flag in place.flag..place.end_flag() { @flags.is_set(flag) }
-}
-
-spec fn Value.holds_none(self, place: Place) -> Bool {
-  every flag in place.flag..place.end_flag() { not @flags.is_set(flag) }
 }

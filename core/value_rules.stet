@@ -1,0 +1,79 @@
+// The terms in which a Value's claims are written.
+
+part of value
+
+spec fn Value.memory(self) -> Memory { Memory { bytes: @bytes, flags: @flags } }
+spec fn Value.whole(self) -> View { View { memory: @memory(), layout: @layout } }
+
+spec fn Value.view(self, place: Place) -> View {
+  View { memory: @memory(), layout: place.layout, at: place.at, flag: place.flag }
+}
+
+spec fn Value.holds_all(self, place: Place) -> Bool {
+  every flag in place.flag..place.end_flag() { @flags.is_set(flag) }
+}
+
+spec fn Value.holds_none(self, place: Place) -> Bool {
+  every flag in place.flag..place.end_flag() { not @flags.is_set(flag) }
+}
+
+// When a call is valid.
+
+spec fn Value.accepts(self, place: Place) -> Bool {
+  place.site.root().shape.digest == @layout.shape.digest
+}
+
+spec fn Value.is_active(self, place: Place) -> Bool {
+  @accepts(place) and place.site.is_active(@memory())
+}
+
+spec fn Value.has_whole(self, place: Place) -> Bool { @is_active(place) and @holds_all(place) }
+spec fn Value.has_empty(self, place: Place) -> Bool { @is_active(place) and @holds_none(place) }
+
+spec fn Value.can_select(self, case: Place) -> Bool {
+  @accepts(case)
+    and case.site.is_case()
+    and case.site is :inside(choice, _)
+    and choice.is_active(@memory())
+    and not @flags.is_set(choice.flag())
+}
+
+spec fn can_transfer(receiver: Value, target: Place, source: Value, part: Place) -> Bool {
+  target.layout.shape.digest == part.layout.shape.digest
+    and source.has_whole(part)
+    and receiver.has_empty(target)
+}
+
+// What a call changes.
+
+spec fn has_flag(place: Place, flag: Int) -> Bool {
+  place.flag <= flag < place.flag + place.layout.shape.flag_count
+}
+
+spec fn Value.has_bytes(self, place: Place, bytes: [u8]) -> Bool {
+  end = @view(place).end()
+  end <= @bytes.size and @bytes[place.at..end] == bytes
+}
+
+// The flags outside the place are as they were.
+spec fn Value.keeps_other_flags(self, before: Value, place: Place) -> Bool {
+  every flag in 0..@flags.room() {
+    has_flag(place, flag) or @flags.is_set(flag) == before.flags.is_set(flag)
+  }
+}
+
+spec fn Value.differs_only_at(self, before: Value, place: Place) -> Bool {
+  @keeps_other_flags(before, place)
+    and view.differ_only_in(@bytes, before.bytes, place.at, @view(place).end())
+}
+
+// The tag was stored, and the choice's flags were set, except for the case's own.
+spec fn Value.has_selected(self, before: Value, case: Place, choice: Condition) -> Bool {
+  @memory().tag(choice.at) == choice.tag
+    and view.differ_only_in(@bytes, before.bytes, choice.at, choice.at + 4)
+    and every flag in 0..@flags.room() {
+      @flags.is_set(flag)
+        == (before.flags.is_set(flag)
+          or (choice.flag <= flag < choice.end_flag and not has_flag(case, flag)))
+    }
+}
