@@ -1,7 +1,11 @@
 // For claims: a part of a layout, named by the way there. A Place claims to be where its Site is.
 
+part proofs/site
+
+import ./history { Reference }
 import ./layout { Layout }
 import ./memory { Memory }
+import ./plan
 import ./view { View }
 
 // A whole layout, or the field, case or item at a position in another site.

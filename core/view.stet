@@ -13,6 +13,7 @@ internal spec fn of_bytes(layout: Layout, bytes: [u8]) -> View {
   View { memory: Memory { bytes, flags: none }, layout }
 }
 
+internal spec fn View.in_memory(self, memory: Memory) -> View { View { ..self, memory } }
 internal spec fn View.end(self) -> Int { @at + @layout.shape.size }
 internal spec fn View.end_flag(self) -> Int { @flag + @layout.shape.flag_count }
 internal spec fn View.fits(self) -> Bool { 0 <= @at and @end() <= @memory.bytes.size <= 1 << 48 }
@@ -41,6 +42,9 @@ internal spec fn View.slots(self) -> [Slot] { @memory.slots(@layout.shape, @at, 
 
 // What it owns, in the order that it was described.
 internal spec fn View.references(self) -> [Reference] { @memory.references(@slots()) }
+
+// How many times it owns this.
+internal spec fn View.owns(self, reference: Reference) -> Int { @references().count_of(reference) }
 
 internal spec fn View.holds_all(self) -> Bool {
   every flag in @flag..@end_flag() { @memory.is_set(flag) }

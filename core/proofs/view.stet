@@ -2,7 +2,7 @@
 
 part of view
 
-spec fn View.slots_of_first(self, n: Int) -> [Slot] {
+internal spec fn View.slots_of_first(self, n: Int) -> [Slot] {
   @memory.slots_of_first(n, @layout.shape, @at, @flag)
 }
 
@@ -176,7 +176,7 @@ proof fn tags_are_alike(twin: View, view: View) {
   tags_go_by_bytes(twin, view)
 }
 
-proof fn tags_go_by_bytes(one: View, other: View) {
+internal proof fn tags_go_by_bytes(one: View, other: View) {
   require one.fits(), other.fits(), one.is_choice(), other.is_choice()
   require every i in 0..4 { one.byte(i) == other.byte(i) }
   claim one.tag() == other.tag()

@@ -1,0 +1,206 @@
+// Lemmas for why a change to one active part changes nothing else that its value owns.
+
+part of site
+
+internal spec fn Site.whole_view(self, memory: Memory) -> View { View { memory, layout: @root() } }
+
+internal proof fn site_is_inside(site: Site, memory: Memory) {
+  spec part = site.view(memory)
+
+  require site.is_active(memory)
+
+  claim 0 <= part.at and part.end() <= site.root().shape.size
+  claim 0 <= part.flag and part.end_flag() <= site.root().shape.flag_count
+  claim if site.whole_view(memory).is_sound() { part.is_sound() }
+  claim if plan.has_no_collision(site.root()) { plan.has_no_collision(site.layout()) }
+
+  if site is :inside(parent, i) {
+    site_is_inside(parent, memory)
+    layout.part_is_inside(parent.layout(), i)
+    prove identical(part, parent.view(memory).part(i))
+  }
+}
+
+// In a value with this many flags, only the part's own bytes and flags differ in `after`.
+internal spec fn changes_only(part: View, after: Memory, flag_count: Int) -> Bool {
+  view.differ_only_in(after.bytes, part.memory.bytes, part.at, part.end())
+    and every flag in 0..flag_count {
+      part.flag <= flag < part.end_flag() or after.is_set(flag) == part.memory.is_set(flag)
+    }
+}
+
+// In `after`, the outer part has gained and lost just what the inner one has.
+spec fn follows(outer: View, inner: View, after: Memory) -> Bool {
+  (if outer.is_sound() and inner.in_memory(after).is_sound() { outer.in_memory(after).is_sound() })
+    and every reference: Reference {
+      outer.in_memory(after).owns(reference) - outer.owns(reference)
+        == inner.in_memory(after).owns(reference) - inner.owns(reference)
+    }
+}
+
+internal proof fn change_is_local(site: Site, before: Memory, after: Memory) {
+  require site.is_active(before), site.whole_view(before).fits()
+  require changes_only(site.view(before), after, site.root().shape.flag_count)
+  claim follows(site.whole_view(before), site.view(before), after)
+
+  if site is :inside(parent, i) {
+    site_is_inside(parent, before)
+    layout.part_is_inside(parent.layout(), i)
+    prove identical(site.view(before), parent.view(before).part(i))
+    change_is_local(parent, before, after)
+    parent_follows(parent.view(before), i, after, site.root().shape.flag_count)
+  }
+}
+
+spec fn changes_only_part(parent: View, i: Int, after: Memory, flag_count: Int) -> Bool {
+  parent.has_part(i)
+    and parent.fits()
+    and 0 <= parent.flag
+    and parent.end_flag() <= flag_count
+    and changes_only(parent.part(i), after, flag_count)
+}
+
+proof fn parent_follows(parent: View, i: Int, after: Memory, flag_count: Int) {
+  require changes_only_part(parent, i, after, flag_count)
+  claim follows(parent, parent.part(i), after)
+
+  changed = parent.in_memory(after)
+  layout.part_is_inside(parent.layout, i)
+  prove identical(changed.part(i), parent.part(i).in_memory(after))
+  if parent.is_choice() {
+    view.tags_go_by_bytes(changed, parent)
+    prove changed.has_part(i)
+    prove parent.slots() == parent.part(i).slots() and changed.slots() == changed.part(i).slots()
+  } else {
+    first_follow(parent, parent.part_count(), i, after, flag_count)
+  }
+}
+
+spec fn first_own(parent: View, n: Int, reference: Reference) -> Int {
+  parent.memory.references(parent.slots_of_first(n)).count_of(reference)
+}
+
+proof fn one_more_part(parent: View, n: Int) {
+  require 0 < n <= parent.part_count()
+  claim every reference: Reference {
+    first_own(parent, n, reference)
+      == first_own(parent, n - 1, reference) + parent.part(n - 1).owns(reference)
+  }
+
+  prove parent.memory.references(parent.slots_of_first(n))
+    == parent.memory.references(parent.slots_of_first(n - 1)) + parent.part(n - 1).references()
+}
+
+proof fn first_follow(parent: View, n: Int, i: Int, after: Memory, flag_count: Int) {
+  spec changed = parent.in_memory(after)
+
+  require changes_only_part(parent, i, after, flag_count)
+  require not parent.is_choice(), 0 <= n <= parent.part_count()
+
+  claim every j in 0..n {
+    if j != i and parent.part(j).is_sound() { changed.part(j).is_sound() }
+  }
+
+  claim every reference: Reference {
+    first_own(changed, n, reference) - first_own(parent, n, reference)
+      == if i < n {
+        changed.part(i).owns(reference) - parent.part(i).owns(reference)
+      } else {
+        0
+      }
+  }
+
+  decreases n
+
+  if n > 0 {
+    first_follow(parent, n - 1, i, after, flag_count)
+    one_more_part(parent, n)
+    one_more_part(changed, n)
+    if i != n - 1 {
+      neighbor_is_same(parent, i, n - 1, after, flag_count)
+      view.same_owns_same(changed.part(n - 1), parent.part(n - 1))
+    }
+  }
+}
+
+proof fn neighbor_is_same(parent: View, i: Int, j: Int, after: Memory, flag_count: Int) {
+  require changes_only_part(parent, i, after, flag_count), parent.has_part(j), i != j
+  claim parent.in_memory(after).part(j).is_same_as(parent.part(j))
+
+  layout.part_is_inside(parent.layout, j)
+  layout.parts_are_apart(parent.layout, min(i, j), max(i, j))
+}
+
+// The part is, or has an active one that is, a choice with these flags.
+spec fn has_choice(part: View, flag: Int, end: Int) -> Bool {
+  decreases part.layout.shape.weight()
+
+  (part.is_choice() and part.flag == flag and part.end_flag() == end)
+    or any i in 0..part.part_count() { part.has_part(i) and has_choice(part.part(i), flag, end) }
+}
+
+proof fn choice_is_inside(part: View, flag: Int, end: Int) {
+  claim if has_choice(part, flag, end) { part.flag <= flag < end <= part.end_flag() }
+  decreases part.layout.shape.weight()
+
+  prove every i in 0..part.part_count() {
+    if has_choice(part.part(i), flag, end) { part.flag <= flag < end <= part.end_flag() }
+  } by {
+    choice_is_inside(part.part(i), flag, end)
+    layout.part_is_inside(part.layout, i)
+  }
+}
+
+// An active choice is in the active part that has its first flag.
+proof fn choice_is_found(site: Site, memory: Memory, flag: Int, end: Int) {
+  spec part = site.view(memory)
+
+  require site.is_active(memory), part.flag <= flag < part.end_flag()
+
+  claim has_choice(site.whole_view(memory), flag, end) == has_choice(part, flag, end)
+
+  if site is :inside(parent, i) {
+    outer = parent.view(memory)
+    layout.part_is_inside(outer.layout, i)
+    prove identical(part, outer.part(i))
+    choice_is_found(parent, memory, flag, end)
+    prove every j in 0..outer.part_count() {
+      if j != i and outer.has_part(j) { not has_choice(outer.part(j), flag, end) }
+    } by {
+      choice_is_inside(outer.part(j), flag, end)
+      layout.parts_are_apart(outer.layout, min(i, j), max(i, j))
+    }
+  }
+}
+
+// Emptying a part only deactivates what's inside it. This site has a flag that isn't.
+internal proof fn stays_active(
+  site: Site,
+  flag: Int,
+  emptied: Site,
+  before: Memory,
+  after: Memory,
+) {
+  spec hole = emptied.view(before)
+
+  require site.is_active(before), emptied.is_active(before), identical(site.root(), emptied.root())
+  require site.flag() <= flag < site.view(before).end_flag(),
+    not hole.flag <= flag < hole.end_flag()
+  require changes_only(hole, after, site.root().shape.flag_count), after.bytes == before.bytes
+
+  claim site.is_active(after)
+
+  if site is :inside(parent, i) {
+    outer = parent.view(before)
+    layout.part_is_inside(outer.layout, i)
+    stays_active(parent, flag, emptied, before, after)
+    site_is_inside(parent, before)
+    if outer.is_choice() and hole.flag <= outer.flag < hole.end_flag() {
+      choice_is_found(parent, before, outer.flag, outer.end_flag())
+      choice_is_found(emptied, before, outer.flag, outer.end_flag())
+      choice_is_inside(hole, outer.flag, outer.end_flag())
+    }
+
+    prove after.tag(outer.at) == before.tag(outer.at)
+  }
+}
