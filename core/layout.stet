@@ -16,9 +16,7 @@ internal const tag_size = 4
 
 // An immutable description of a type. Copying it only raises a count.
 pub type Layout { internal readonly shape: Frozen<Shape> }
-  claim @shape.has_room_for_parts()
-  claim @shape.is_plain == @shape.has_only_plain_parts()
-  claim if @shape.form is :record(parts) | :choice(parts) { parts.is_indexed() }
+  claim @shape.suits_its_form()
   claim plan.is_plan_for(@shape.steps, @shape.form)
 
 internal data Shape {
@@ -115,6 +113,7 @@ pub fn Layout.record(fields: [(Str, Layout)]) -> Layout fails LayoutError {
   for i, (name, layout) in fields {
     invariant parts.are(fields[..i]) and parts.is_indexed() and are_packed(parts.list)
     invariant size == bytes_before(parts.list, i) and flag_count == flags_before(parts.list, i)
+    invariant min(size, 1) <= flag_count <= size
 
     parts.add(Part { name, layout, at: size, flag: flag_count })
     size = checked_size(size + layout.shape.size)
@@ -147,6 +146,7 @@ pub fn Layout.choice(cases: [(Str, Layout)]) -> Layout fails LayoutError {
   var parts = Parts {}, size: Size = 0, flag_count: Size = 0
   for i, (name, layout) in cases {
     invariant parts.are(cases[..i]) and parts.is_indexed() and fit_in(parts.list, size, flag_count)
+    invariant flag_count <= size
 
     parts.add(Part { name, layout, at: tag_size, flag: 1 })
     size = max(size, layout.shape.size)
@@ -217,8 +217,7 @@ pub fn Layout.move_plan(self) -> Text { "move {@size()} bytes\n" }
 pub fn Layout.cleanup_plan(self) -> Text { listing.text(@shape.steps, :cleaning_up) }
 
 fn Layout.of(take shape: Shape) -> Layout {
-  proved require shape.has_room_for_parts(), shape.is_plain == shape.has_only_plain_parts()
-  proved require if shape.form is :record(parts) | :choice(parts) { parts.is_indexed() }
+  proved require shape.suits_its_form()
   proved require plan.is_plan_for(shape.steps, shape.form)
 
   Layout { shape: Frozen.of(shape) }

@@ -2,6 +2,14 @@
 
 part of layout
 
+// Every layout claims this.
+spec fn Shape.suits_its_form(self) -> Bool {
+  @has_room_for_parts()
+    and min(@size, 1) <= @flag_count <= @size
+    and @is_plain == @has_only_plain_parts()
+    and if @form is :record(parts) | :choice(parts) { parts.is_indexed() }
+}
+
 // How many fields, cases or items it has.
 internal spec fn Shape.part_count(self) -> Int {
   match @form {

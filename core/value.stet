@@ -4,14 +4,17 @@
 // when none is. For that, selecting a case also sets the flags that only longer cases would use.
 // The bytes of an empty part mean nothing, and may still hold handles that it no longer owns.
 
-part value_rules
+part value_rules, proofs/value
 
 import ./flags { Flags }
+import ./history { History, Reference, grows_by }
 import ./host { Host }
 import ./layout { Layout }
 import ./memory { Memory }
 import ./place { Condition, Place, condition_is_right, is_met }
+import ./plan
 import ./run
+import ./site
 import ./view { View }
 
 // It can't be dropped or duplicated. The only way to end one is `clean_up`.
@@ -45,6 +48,9 @@ Refusal is Shown {
 // A value with nothing initialized.
 pub fn Value.new(layout: Layout) -> Value {
   claim identical(result.layout, layout) and result.whole().holds_none()
+  claim result.is_sound() and result.whole().references().size == 0 by {
+    view.owns_nothing(result.whole())
+  }
 
   Value {
     layout,
@@ -55,6 +61,10 @@ pub fn Value.new(layout: Layout) -> Value {
 
 // Releases all that the value still owns, and ends it.
 pub fn Value.clean_up<H: Host>(take self, edit host: H) {
+  claim if plan.has_no_collision(@layout) {
+    grows_by((old host).history(), host.history(), History { released: @whole().references() })
+  }
+
   Value { layout, bytes, flags } = take self
   run.clean_up(layout, 0, 0, bytes, flags, edit host)
 }
@@ -98,10 +108,17 @@ pub fn Value.clear<H: Host>(edit self, place: Place, edit host: H) fails Refusal
   claim if succeeds { @holds_none(place) }
   claim succeeds == (old self).is_active(place)
   claim @bytes == old @bytes and @keeps_other_flags(old self, place)
+  claim if succeeds and (old self).can_judge(place) {
+    released = (old self).view(place).references()
+    @has_traded(old self, released, [])
+      and grows_by((old host).history(), host.history(), History { released })
+  }
 
   @check_active(place)
+  proof if @can_judge(place) { place_is_inside(self, place) }
   run.clean_up(place.layout, place.at, place.flag, @bytes, @flags, edit host)
   @mark(place, false)
+  proof if (old self).can_judge(place) { place_is_replaced(old self, self, place) }
 }
 
 // Initializes or overwrites a place that holds only plain bytes, even in a record or an array.
@@ -113,12 +130,14 @@ pub fn Value.write(edit self, place: Place, bytes: [u8]) fails Refusal {
       and (old self).is_active(place))
   claim if succeeds { @holds_all(place) and @has_bytes(place, bytes) }
   claim @differs_only_at(old self, place)
+  claim if succeeds and (old self).can_judge(place) { @has_traded(old self, [], []) }
 
   if not place.layout.shape.is_plain { fail :not_plain }
   if bytes.size != place.layout.size() { fail :wrong_size }
   @check_active(place)
   @bytes[place.at..place.end()].copy_from(bytes)
   @mark(place, true)
+  proof if (old self).can_judge(place) { place_is_replaced(old self, self, place) }
 }
 
 pub fn Value.read(self, place: Place) -> [u8] fails Refusal {
@@ -138,11 +157,16 @@ pub fn Value.put_handle(edit self, place: Place, handle: u64) fails Refusal {
   claim succeeds == (place.layout.shape.form is :resource(_) and (old self).has_empty(place))
   claim if succeeds { @memory().handle(place.at) == handle }
   claim @differs_only_at(old self, place)
+  claim if succeeds and (old self).can_judge(place) {
+    @has_traded(old self, [], held_as(place, handle))
+  }
 
   if place.layout.shape.form is not :resource(_) { fail :not_resource }
   @check_empty(place)
   @bytes.store_le64(place.at, handle)
   @mark(place, true)
+  proof resource_is_held(self, place)
+  proof if (old self).can_judge(place) { place_is_replaced(old self, self, place) }
 }
 
 // Shows a resource, which the value goes on owning.
@@ -162,9 +186,14 @@ pub fn Value.take_handle(edit self, place: Place) -> u64 fails Refusal {
   claim succeeds == (place.layout.shape.form is :resource(_) and (old self).has_whole(place))
   claim if succeeds { result == (old self).memory().handle(place.at) }
   claim @bytes == old @bytes and @keeps_other_flags(old self, place)
+  claim if succeeds and (old self).can_judge(place) {
+    @has_traded(old self, held_as(place, result), [])
+  }
 
   handle = @handle(place)
   @mark(place, false)
+  proof resource_is_held(old self, place)
+  proof if (old self).can_judge(place) { place_is_replaced(old self, self, place) }
   handle
 }
 
@@ -177,6 +206,10 @@ pub fn Value.select(edit self, case: Place) fails Refusal {
     case.condition is some(chosen) and @has_selected(old self, case, chosen.value)
   }
 
+  claim if succeeds and (old self).can_judge(case) {
+    @has_traded(old self, [], []) and @has_empty(case)
+  }
+
   if not case.is_case { fail :not_case }
   if case.root != @layout.shape.digest { fail :foreign_place }
 
@@ -187,6 +220,7 @@ pub fn Value.select(edit self, case: Place) fails Refusal {
   @bytes.store_le32(choice.at, choice.tag)
   @flags.fill(choice.flag, case.flag, true)
   @flags.fill(case.end_flag(), choice.end_flag, true)
+  proof if (old self).can_judge(case) { case_starts_empty(old self, self, case, choice.value) }
 }
 
 // The position of a choice's active case, counting from 0, or none if the choice is empty.
@@ -213,11 +247,21 @@ pub fn Value.move_from(edit self, target: Place, edit source: Value, part: Place
   claim @differs_only_at(old self, target)
   claim identical(source.layout, (old source).layout)
   claim source.bytes == (old source).bytes and source.keeps_other_flags(old source, part)
+  claim if succeeds and can_judge_transfer(old self, target, old source, part) {
+    moved = (old source).view(part).references()
+    source.has_traded(old source, moved, []) and @has_traded(old self, [], moved)
+  }
 
   check_transfer(self, target, source, part)
   @bytes[target.at..target.end()].copy_from(source.bytes[part.at..part.end()])
   source.mark(part, false)
   @mark(target, true)
+  proof if can_judge_transfer(old self, target, old source, part) {
+    place_is_inside(old source, part)
+    place_is_replaced(old source, source, part)
+    place_is_replaced(old self, self, target)
+    view.same_owns_same(@view(target), (old source).view(part))
+  }
 }
 
 // Like `move_from`, between two places of one value.
@@ -237,10 +281,18 @@ pub fn Value.move_within(edit self, target: Place, part: Place) fails Refusal {
       or @flags.is_set(flag) == (old @flags).is_set(flag)
   }
 
+  claim if succeeds and can_judge_transfer(old self, target, old self, part) {
+    @has_traded(old self, [], [])
+  }
+
   check_transfer(self, target, self, part)
   @bytes.copy_items(part.at, target.at, target.layout.size())
   @mark(part, false)
+  spec emptied = @flags
   @mark(target, true)
+  proof if can_judge_transfer(old self, target, old self, part) {
+    move_keeps_all(old self, emptied, self, target, part)
+  }
 }
 
 // Returns a copy of a whole value. If the host fails, what the copy had acquired is released.

@@ -77,3 +77,43 @@ spec fn Value.has_selected(self, before: Value, case: Place, choice: Condition) 
           or (choice.flag <= flag < choice.end_flag and not has_flag(case, flag)))
     }
 }
+
+// What a value owns.
+
+// How many of its initialized, active fields hold this.
+internal spec fn Value.owns(self, reference: Reference) -> Int { @whole().owns(reference) }
+
+// It starts sound, and each call keeps it so.
+internal spec fn Value.is_sound(self) -> Bool { @whole().is_sound() }
+
+// It owns just what it did before, less what's `lost` and plus what's `gained`.
+spec fn Value.has_traded(self, before: Value, lost: [Reference], gained: [Reference]) -> Bool {
+  @is_sound() and every reference: Reference {
+    @owns(reference)
+      == before.owns(reference) - lost.count_of(reference) + gained.count_of(reference)
+  }
+}
+
+// The claims about ownership have this as their condition. Only a collision of SHA-256 can make it
+// false: in the layout, with the place's layout, or in an earlier call.
+internal spec fn Value.can_judge(self, place: Place) -> Bool {
+  @is_sound() and plan.has_no_collision(@layout) and not collide(place.site.root(), @layout)
+}
+
+internal spec fn can_judge_transfer(
+  receiver: Value,
+  target: Place,
+  source: Value,
+  part: Place,
+) -> Bool {
+  receiver.can_judge(target) and source.can_judge(part) and not collide(target.layout, part.layout)
+}
+
+internal spec fn collide(one: Layout, other: Layout) -> Bool {
+  one.shape.digest == other.shape.digest and not identical(one, other)
+}
+
+// What a place owns if it's a resource and holds this handle.
+internal spec fn held_as(place: Place, handle: u64) -> [Reference] {
+  if place.layout.shape.form is :resource(resource) { [Reference { resource, handle }] } else { [] }
+}

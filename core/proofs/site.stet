@@ -41,7 +41,7 @@ spec fn follows(outer: View, inner: View, after: Memory) -> Bool {
 internal proof fn change_is_local(site: Site, before: Memory, after: Memory) {
   require site.is_active(before), site.whole_view(before).fits()
   require changes_only(site.view(before), after, site.root().shape.flag_count)
-  claim follows(site.whole_view(before), site.view(before), after)
+  claim site.is_active(after) and follows(site.whole_view(before), site.view(before), after)
 
   if site is :inside(parent, i) {
     site_is_inside(parent, before)
@@ -62,7 +62,7 @@ spec fn changes_only_part(parent: View, i: Int, after: Memory, flag_count: Int) 
 
 proof fn parent_follows(parent: View, i: Int, after: Memory, flag_count: Int) {
   require changes_only_part(parent, i, after, flag_count)
-  claim follows(parent, parent.part(i), after)
+  claim parent.in_memory(after).has_part(i) and follows(parent, parent.part(i), after)
 
   changed = parent.in_memory(after)
   layout.part_is_inside(parent.layout, i)
