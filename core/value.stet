@@ -304,13 +304,26 @@ pub fn Value.clone<H: Host>(self, edit host: H) -> Value fails Refusal | H.Failu
   }
 
   claim (fails Refusal(_)) == not (@layout.is_copyable() and @whole().holds_all())
+  claim if plan.has_no_collision(@layout) {
+    (was, now) = ((old host).history(), host.history())
+    if succeeds {
+      run.was_copied(result.whole(), @whole(), was, now) and if @is_sound() { result.is_sound() }
+    } else {
+      history.is_undone(was, now)
+    }
+  }
 
   if not @layout.is_copyable() { fail :uncopyable }
   if not @flags.are_all(0, @layout.shape.flag_count, true) { fail :not_whole }
 
   var bytes = copy @bytes
   run.acquire_all(@layout, @bytes, edit bytes, edit host)
-  Value { layout: @layout, bytes, flags: @flags }
+  twin = Value { layout: @layout, bytes, flags: @flags }
+  proof if plan.has_no_collision(@layout) {
+    clone_is_in_place(self, twin, (old host).history(), host.history())
+  }
+
+  twin
 }
 
 // Copies a whole part of `source` to an empty place in this value. If the host fails, what the copy
@@ -327,11 +340,26 @@ pub fn Value.copy_from<H: Host>(edit self, target: Place, source: Value, part: P
   claim (fails Refusal(_))
     == not (part.layout.is_copyable() and can_transfer(old self, target, source, part))
   claim @differs_only_at(old self, target)
+  claim if can_judge_transfer(old self, target, source, part) {
+    (was, now) = ((old host).history(), host.history())
+    if succeeds {
+      run.was_copied(@view(target), source.view(part), was, now)
+        and @has_traded(old self, [], @view(target).references())
+    } else {
+      history.is_undone(was, now) and @has_traded(old self, [], [])
+    }
+  } by {
+    if (old self).is_active(target) { place_is_replaced(old self, self, target) }
+  }
 
   if not part.layout.is_copyable() { fail :uncopyable }
   check_transfer(self, target, source, part)
+  proof if source.can_judge(part) { place_is_inside(source, part) }
   run.duplicate(target.layout, source.bytes, part.at, edit @bytes, target.at, edit host)
   @mark(target, true)
+  proof if can_judge_transfer(old self, target, source, part) {
+    copy_is_in_place(old self, self, target, source, part, (old host).history(), host.history())
+  }
 }
 
 // Like `copy_from`, between two places of one value.
@@ -347,11 +375,26 @@ pub fn Value.copy_within<H: Host>(edit self, target: Place, part: Place, edit ho
   claim (fails Refusal(_))
     == not (part.layout.is_copyable() and can_transfer(old self, target, old self, part))
   claim @differs_only_at(old self, target)
+  claim if can_judge_transfer(old self, target, old self, part) {
+    (was, now) = ((old host).history(), host.history())
+    if succeeds {
+      run.was_copied(@view(target), (old self).view(part), was, now)
+        and @has_traded(old self, [], @view(target).references())
+    } else {
+      history.is_undone(was, now) and @has_traded(old self, [], [])
+    }
+  } by {
+    if (old self).is_active(target) { place_is_replaced(old self, self, target) }
+  }
 
   if not part.layout.is_copyable() { fail :uncopyable }
   check_transfer(self, target, self, part)
+  proof if @can_judge(part) { place_is_inside(self, part) }
   run.duplicate_within(target.layout, edit @bytes, part.at, target.at, edit host)
   @mark(target, true)
+  proof if can_judge_transfer(old self, target, old self, part) {
+    copy_is_in_place(old self, self, target, old self, part, (old host).history(), host.history())
+  }
 }
 
 // A whole part and an empty one can't overlap, unless they have no bytes.
