@@ -387,6 +387,13 @@ pub fn Value.copy_within<H: Host>(edit self, target: Place, part: Place, edit ho
     if (old self).is_active(target) { place_is_replaced(old self, self, target) }
   }
 
+  claim if can_judge_transfer(old self, target, old self, part)
+      and can_transfer(old self, target, old self, part) {
+    @view(part).is_same_as((old self).view(part))
+  } by {
+    source_is_kept(old self, self, target, part)
+  }
+
   if not part.layout.is_copyable() { fail :uncopyable }
   check_transfer(self, target, self, part)
   proof if @can_judge(part) { place_is_inside(self, part) }

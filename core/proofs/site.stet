@@ -204,3 +204,61 @@ internal proof fn stays_active(
     prove after.tag(outer.at) == before.tag(outer.at)
   }
 }
+
+// A flag that's in each active part that has this byte.
+spec fn flag_for(part: View, byte: Int) -> Int {
+  decreases part.layout.shape.weight()
+
+  i = part_with(part, part.part_count(), byte)
+  if part.has_part(i) { flag_for(part.part(i), byte) } else { part.flag }
+}
+
+spec fn has_byte(parent: View, i: Int, byte: Int) -> Bool {
+  parent.has_part(i) and parent.part(i).at <= byte < parent.part(i).end()
+}
+
+// Which of the first `n` parts is active and has this byte, or else -1.
+spec fn part_with(parent: View, n: Int, byte: Int) -> Int {
+  claim has_byte(parent, result, byte)
+    or (result == -1 and every i in 0..n { not has_byte(parent, i, byte) })
+
+  if n <= 0 {
+    -1
+  } else if has_byte(parent, n - 1, byte) {
+    n - 1
+  } else {
+    part_with(parent, n - 1, byte)
+  }
+}
+
+proof fn flag_is_inside(part: View, byte: Int) {
+  require part.at <= byte < part.end()
+  claim part.flag <= flag_for(part, byte) < part.end_flag()
+  decreases part.layout.shape.weight()
+
+  i = part_with(part, part.part_count(), byte)
+  if part.has_part(i) {
+    flag_is_inside(part.part(i), byte)
+    layout.part_is_inside(part.layout, i)
+  }
+}
+
+// Active parts that share a byte also share a flag.
+internal proof fn flag_is_found(site: Site, memory: Memory, byte: Int) {
+  spec part = site.view(memory)
+  spec flag = flag_for(site.whole_view(memory), byte)
+
+  require site.is_active(memory), part.at <= byte < part.end()
+
+  claim flag == flag_for(part, byte) and part.flag <= flag < part.end_flag()
+
+  flag_is_inside(part, byte)
+  if site is :inside(parent, i) {
+    outer = parent.view(memory)
+    layout.part_is_inside(outer.layout, i)
+    prove identical(part, outer.part(i)) and has_byte(outer, i, byte)
+    flag_is_found(parent, memory, byte)
+    j = part_with(outer, outer.part_count(), byte)
+    if j != i { layout.parts_are_apart(outer.layout, min(i, j), max(i, j)) }
+  }
+}

@@ -147,3 +147,18 @@ proof fn clone_is_in_place(value: Value, twin: Value, was: History?, now: Histor
   run.copy_is_anywhere(copied, original, twin.whole(), value.whole(), was, now)
   view.copy_is_alike(twin.whole(), value.whole())
 }
+
+// A whole part and an empty one share no flags, and so no bytes.
+proof fn source_is_kept(before: Value, after: Value, target: Place, part: Place) {
+  require can_judge_transfer(before, target, before, part),
+    can_transfer(before, target, before, part)
+  require identical(after.layout, before.layout), after.differs_only_at(before, target)
+  claim after.view(part).is_same_as(before.view(part))
+
+  place_is_inside(before, part)
+  byte = max(target.at, part.at)
+  if byte < before.view(target).end() and byte < before.view(part).end() {
+    site.flag_is_found(target.site, before.memory(), byte)
+    site.flag_is_found(part.site, before.memory(), byte)
+  }
+}
