@@ -96,6 +96,13 @@ pub fn Value.status(self, place: Place) -> Status fails Refusal {
     }
   }
 
+  claim if @can_judge(place) and @is_active(place) {
+    succeeds and (result == :whole) == @view(place).is_whole()
+  } by {
+    place_is_inside(self, place)
+    view.flags_show_whole(@view(place))
+  }
+
   if place.root != @layout.shape.digest { fail :foreign_place }
   proof condition_is_right(place.condition, place.site, @memory())
   if not @meets(place.condition) { return :inactive }

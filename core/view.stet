@@ -68,6 +68,17 @@ internal spec fn View.is_sound(self) -> Bool {
   case.is_sound() and every flag in case.end_flag()..@end_flag() { @memory.is_set(flag) }
 }
 
+// Each of its fields is initialized, and each of its choices has a case that's whole.
+internal spec fn View.is_whole(self) -> Bool {
+  decreases @layout.shape.weight()
+
+  match @layout.shape.form {
+    :plain | :resource(_) => @layout.shape.size == 0 or @memory.is_set(@flag)
+    :choice(_) => @has_part(@tag()) and @part(@tag()).is_whole()
+    :record(_) | :array(_, _) => every i in 0..@part_count() { @part(i).is_whole() }
+  }
+}
+
 // The two have the same layout, flags and bytes.
 internal spec fn View.is_same_as(self, other: View) -> Bool {
   @is_marked_like(other) and every i in 0..@layout.shape.size { @byte(i) == other.byte(i) }

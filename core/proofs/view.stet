@@ -220,3 +220,34 @@ proof fn same_has_handle(twin: View, view: View, at: Int) {
 
   handles_go_by_bytes(twin.memory, twin.at + at, view.memory, view.at + at)
 }
+
+// One test of a range of flags says whether a part is whole.
+internal proof fn flags_show_whole(view: View) {
+  require view.is_sound()
+  claim view.holds_all() == view.is_whole()
+  decreases (view.layout.shape.weight(), view.part_count() + 1)
+
+  if not view.is_choice() { first_flags_show_whole(view, view.part_count()) }
+  if view.is_choice() and view.has_part(view.tag()) {
+    flags_show_whole(view.part(view.tag()))
+    layout.part_is_inside(view.layout, view.tag())
+  }
+}
+
+proof fn first_flags_show_whole(view: View, n: Int) {
+  spec end = view.flag + view.layout.shape.part_flag(n)
+
+  require view.is_sound(), not view.is_choice(), 0 <= n <= view.part_count()
+
+  claim (every flag in view.flag..end { view.memory.is_set(flag) })
+    == every i in 0..n { view.part(i).is_whole() }
+
+  decreases (view.layout.shape.weight(), n)
+
+  if n > 0 {
+    first_flags_show_whole(view, n - 1)
+    flags_show_whole(view.part(n - 1))
+    layout.part_is_inside(view.layout, n - 1)
+    layout.parts_touch(view.layout, n - 1)
+  }
+}
