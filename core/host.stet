@@ -13,8 +13,7 @@ import ./layout { Resource }
 pub trait Host: Any {
   type Failure
 
-  // Only proofs use this, and you can leave it out. To prove something about a host of yours, have
-  // it return what the host has done so far.
+  // Only the package's proofs use this, so leave it out. The claims below then ask nothing of you.
   spec history(self) -> History? { none }
 
   // Returns the handle of a new buffer with the same contents.
