@@ -55,3 +55,58 @@ test "two layouts are the same just when their descriptions are" {
     for j, other in lookalikes() { expect one.is_same(other) == (i == j) }
   }
 }
+
+// Every layout that has up to two of these as its parts.
+fn combinations(parts: [Layout]) -> List<Layout> {
+  var all = List<Layout>()
+  for one in parts {
+    for count in 0..3 { all.push(Layout.array(one, count)) }
+    all.extend([Layout.record([("a", one)]), Layout.choice([("a", one)])])
+    for other in parts {
+      both: List<(Str, Layout)> = [("a", one), ("b", other)]
+      all.extend([Layout.record(both), Layout.choice(both)])
+    }
+  }
+
+  all
+}
+
+fn have_distinct_digests(layouts: [Layout]) -> Bool {
+  Set.of(layouts.map(layout => layout.shape.digest)).size == layouts.size
+}
+
+// The proofs suppose that different layouts have different digests, so only these tests would
+// notice if something were left out of one.
+test "no two small descriptions have the same digest" {
+  leaves = [Layout.plain(0), Layout.buffer(), Layout.counted(), Layout.choice([])]
+  expect have_distinct_digests(combinations(combinations(leaves) + leaves) + leaves)
+}
+
+test "a digest covers each bit of a size, a count and a kind" {
+  var all = List<Layout>()
+  for number in List.filled_by(57, bit => 1 << bit) + [0] {
+    all.extend([Layout.plain(number), Layout.array(Layout.plain(0), number)])
+  }
+
+  for kind in List.filled_by(32, bit => u32(1 << bit)) + [0] {
+    all.extend([Layout.buffer(kind), Layout.counted(kind), Layout.uncopyable(kind)])
+  }
+
+  expect have_distinct_digests(all)
+}
+
+test "a digest covers the name and the layout of every part" {
+  names = List.filled_by(70, i => "{"long ".repeat(20)}{i}")
+  parts = List.filled_by(names.size, i => (names[i][..], Layout.buffer()))
+  var all: List<Layout> = [Layout.record(parts), Layout.choice(parts)]
+  for i, name in names {
+    longer = name + "x"
+    for odd in [(longer[..], Layout.buffer()), (name[..], Layout.counted())] {
+      var changed = copy parts
+      changed[i] = odd
+      all.extend([Layout.record(changed), Layout.choice(changed)])
+    }
+  }
+
+  expect have_distinct_digests(all)
+}
