@@ -88,11 +88,11 @@ fn Place.enter(edit self, name: Str) fails NoSuchPart {
   match shape.form {
     :record(fields) => {
       position = fields.positions.get(name) else fail NoSuchPart { name }
-      @enter_part(fields.list, position, is_case: false)
+      @enter_part(fields.list[position], position, is_case: false)
     }
     :choice(cases) => {
       position = cases.positions.get(name) else fail NoSuchPart { name }
-      @enter_part(cases.list, position, is_case: true)
+      @enter_part(cases.list[position], position, is_case: true)
     }
     :array(_, _) => {
       index = name.to_int() else fail NoSuchPart { name }
@@ -102,8 +102,10 @@ fn Place.enter(edit self, name: Str) fails NoSuchPart {
   }
 }
 
-fn Place.enter_part(edit self, parts: [Part], position: Size, is_case: Bool) {
-  proved require @layout.shape.form is :record(own) | :choice(own) and identical(own.list, parts)
+fn Place.enter_part(edit self, part: Part, position: Size, is_case: Bool) {
+  proved require @layout.shape.form is :record(parts) | :choice(parts)
+    and position < parts.list.size
+    and identical(parts.list[position], part)
   proved require is_case == (@layout.shape.form is :choice(_))
 
   if is_case {
@@ -116,7 +118,6 @@ fn Place.enter_part(edit self, parts: [Part], position: Size, is_case: Bool) {
     })
   }
 
-  part = parts[position]
   @site = proof_only(:inside(@site, position))
   @at += part.at
   @flag += part.flag
