@@ -198,8 +198,3 @@ spec fn joined(earlier: History, later: History) -> History {
     released: earlier.released + later.released,
   }
 }
-
-// This has the claims proved for a host that does keep a history.
-pub fn live_on_record<H: Host>(layout: Layout, calls: [Call], edit host: Recorded<H>) {
-  _ = live_and_clean_up(layout, layout, calls, edit host)
-}
