@@ -108,12 +108,14 @@ pub fn Layout.record(fields: [(Str, Layout)]) -> Layout fails LayoutError {
   }
 
   claim if succeeds { result.shape.form is :record(held) and held.are(fields) }
+  claim succeeds == (have_distinct_names(fields) and total_size(fields) <= 1 << 56)
+  claim if succeeds { result.size() == total_size(fields) }
 
   var parts = Parts {}, size: Size = 0, flag_count: Size = 0
   for i, (name, layout) in fields {
     invariant parts.are(fields[..i]) and parts.is_indexed() and are_packed(parts.list)
     invariant size == bytes_before(parts.list, i) and flag_count == flags_before(parts.list, i)
-    invariant min(size, 1) <= flag_count <= size
+    invariant min(size, 1) <= flag_count <= size and size == total_size(fields[..i])
 
     parts.add(Part { name, layout, at: size, flag: flag_count })
     size = checked_size(size + layout.shape.size)
@@ -140,6 +142,10 @@ pub fn Layout.choice(cases: [(Str, Layout)]) -> Layout fails LayoutError {
   }
 
   claim if succeeds { result.shape.form is :choice(held) and held.are(cases) }
+  claim succeeds
+    == (have_distinct_names(cases)
+      and cases.size <= 1 << 32
+      and every case in cases { 4 + case.1.shape.size <= 1 << 56 })
 
   if cases.size > 1 << 32 { fail :too_large }
 
@@ -174,6 +180,8 @@ pub fn Layout.array(item: Layout, count: Size) -> Layout fails LayoutError {
   claim if succeeds {
     result.shape.form is :array(held, n) and identical(held, item) and n == count
   }
+
+  claim succeeds == (count * item.shape.size <= 1 << 56)
 
   var hash = start_digest("array", count)
   hash.add(item.shape.digest)

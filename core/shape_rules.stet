@@ -123,6 +123,14 @@ spec fn Parts.are(self, described: [(Str, Layout)]) -> Bool {
   }
 }
 
+spec fn have_distinct_names(described: [(Str, Layout)]) -> Bool {
+  every j in 0..described.size {
+    every i in 0..j { described[i].0 != described[j].0 }
+  }
+}
+
+spec fn total_size(described: [(Str, Layout)]) -> Int { described.sum(part => part.1.shape.size) }
+
 // A part's bytes and flags are among its parent's.
 internal proof fn part_is_inside(layout: Layout, i: Int) {
   spec shape = layout.shape
