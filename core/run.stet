@@ -31,28 +31,40 @@ internal fn clean_up<H: Host>(
   spec all = plan.reached(layout.shape.steps, memory, at, flag)
   spec var done: List<Slot> = []
   var rest = Walk.new(layout.shape.steps, at, flag)
-  while rest.next(bytes, flags) is some(run) {
+  while rest.next(bytes, flags) is some(stretch) {
     invariant done + rest.remaining(memory) == all
     invariant grows_by((old host).history(), host.history(), History {
       released: memory.references(done),
     })
 
-    var slot_at = run.at, slot_flag = run.flag
-    for i in 0..run.count {
-      invariant slot_at == run.at + i * run.stride and slot_flag == run.flag + i * run.flag_stride
-      invariant done + run.slots_from(i, memory) + rest.remaining(memory) == all
+    for position in 0..stretch.run_count() {
+      invariant done + stretch.slots_from(position, memory) + rest.remaining(memory) == all
       invariant grows_by((old host).history(), host.history(), History {
         released: memory.references(done),
       })
 
-      proof walk.run_goes_on(run, i, memory)
-      if flags.has(slot_flag) {
-        release(run.resource, bytes.load_le64(slot_at), edit host)
-        spec done += [Slot { resource: run.resource, at: slot_at }]
-      }
+      run = stretch.run(position)
+      var slot_at = run.at, slot_flag = run.flag
+      for i in 0..run.count {
+        invariant slot_at == run.at + i * run.stride and slot_flag == run.flag + i * run.flag_stride
+        invariant done
+            + run.slots_from(i, memory)
+            + stretch.slots_from(position + 1, memory)
+            + rest.remaining(memory)
+          == all
+        invariant grows_by((old host).history(), host.history(), History {
+          released: memory.references(done),
+        })
 
-      slot_at += run.stride
-      slot_flag += run.flag_stride
+        proof walk.run_goes_on(run, i, memory)
+        if flags.has(slot_flag) {
+          release(run.resource, bytes.load_le64(slot_at), edit host)
+          spec done += [Slot { resource: run.resource, at: slot_at }]
+        }
+
+        slot_at += run.stride
+        slot_flag += run.flag_stride
+      }
     }
   }
 }
@@ -129,46 +141,59 @@ internal fn acquire_all<H: Host>(layout: Layout, source: [u8], edit target: [u8]
   proof copy_starts(source, before)
 
   var rest = Walk.new(layout.shape.steps, 0, 0), acquired = 0
-  while rest.next(source, none) is some(run) {
+  while rest.next(source, none) is some(stretch) {
     invariant acquired == done.size and done + rest.remaining(memory) == all
     invariant if is_right { has_copied(done, source, target, before, host.history()) }
 
-    var at = run.at
-    for i in 0..run.count {
-      invariant acquired == done.size and at == run.at + i * run.stride
-      invariant done + run.slots_from(i, memory) + rest.remaining(memory) == all
+    for position in 0..stretch.run_count() {
+      invariant acquired == done.size
+        and done + stretch.slots_from(position, memory) + rest.remaining(memory) == all
       invariant if is_right { has_copied(done, source, target, before, host.history()) }
 
-      spec then = host.history()
-      spec was = target
-      handle = acquire(run.resource, source.load_le64(at), edit host) catch problem {
-        undo(layout, source, target, acquired, edit host)
-        prove all[..acquired] == done
-        proof if is_right {
-          copy_is_undone(done, source, target, before, then, host.history())
+      run = stretch.run(position)
+      var at = run.at
+      for i in 0..run.count {
+        invariant acquired == done.size and at == run.at + i * run.stride
+        invariant done
+            + run.slots_from(i, memory)
+            + stretch.slots_from(position + 1, memory)
+            + rest.remaining(memory)
+          == all
+        invariant if is_right { has_copied(done, source, target, before, host.history()) }
+
+        spec then = host.history()
+        spec was = target
+        handle = acquire(run.resource, source.load_le64(at), edit host) catch problem {
+          undo(layout, source, target, acquired, edit host)
+          prove all[..acquired] == done
+          proof if is_right {
+            copy_is_undone(done, source, target, before, then, host.history())
+          }
+
+          fail problem
         }
 
-        fail problem
-      }
+        target.store_le64(at, handle)
+        spec slot = Slot { resource: run.resource, at }
+        proof walk.run_goes_on(run, i, memory)
+        proof if is_right {
+          next_slot_is_later(
+            original,
+            done,
+            slot,
+            run.slots_from(i + 1, memory)
+              + stretch.slots_from(position + 1, memory)
+              + rest.remaining(memory),
+          )
+          prove Memory { bytes: target, flags: none }.handle(at) == handle
+          prove memory.handle(at) == source.load_le64(at)
+          copy_goes_on(done, slot, source, was, target, before, then, host.history())
+        }
 
-      target.store_le64(at, handle)
-      spec slot = Slot { resource: run.resource, at }
-      proof walk.run_goes_on(run, i, memory)
-      proof if is_right {
-        next_slot_is_later(
-          original,
-          done,
-          slot,
-          run.slots_from(i + 1, memory) + rest.remaining(memory),
-        )
-        prove Memory { bytes: target, flags: none }.handle(at) == handle
-        prove memory.handle(at) == source.load_le64(at)
-        copy_goes_on(done, slot, source, was, target, before, then, host.history())
+        spec done += [slot]
+        acquired += 1
+        at += run.stride
       }
-
-      spec done += [slot]
-      acquired += 1
-      at += run.stride
     }
   }
 
@@ -189,26 +214,40 @@ fn undo<H: Host>(layout: Layout, source: [u8], target: [u8], count: Int, edit ho
 
   spec var done: List<Slot> = []
   var rest = Walk.new(layout.shape.steps, 0, 0), released = 0
-  while rest.next(source, none) is some(run) {
+  while rest.next(source, none) is some(stretch) {
     invariant done.size == released and released <= count and done + rest.remaining(memory) == all
     invariant grows_by((old host).history(), host.history(), History {
       released: twin.references(done),
     })
 
-    for i in 0..run.count {
-      invariant done.size == released and released <= count
-      invariant done + run.slots_from(i, memory) + rest.remaining(memory) == all
+    for position in 0..stretch.run_count() {
+      invariant done.size == released
+        and released <= count
+        and done + stretch.slots_from(position, memory) + rest.remaining(memory) == all
       invariant grows_by((old host).history(), host.history(), History {
         released: twin.references(done),
       })
 
-      prove all[..released] == done
-      if released == count { return }
-      at = run.at + i * run.stride
-      release(run.resource, target.load_le64(at), edit host)
-      released += 1
-      proof walk.run_goes_on(run, i, memory)
-      spec done += [Slot { resource: run.resource, at }]
+      run = stretch.run(position)
+      for i in 0..run.count {
+        invariant done.size == released and released <= count
+        invariant done
+            + run.slots_from(i, memory)
+            + stretch.slots_from(position + 1, memory)
+            + rest.remaining(memory)
+          == all
+        invariant grows_by((old host).history(), host.history(), History {
+          released: twin.references(done),
+        })
+
+        prove all[..released] == done
+        if released == count { return }
+        at = run.at + i * run.stride
+        release(run.resource, target.load_le64(at), edit host)
+        released += 1
+        proof walk.run_goes_on(run, i, memory)
+        spec done += [Slot { resource: run.resource, at }]
+      }
     }
   }
 }

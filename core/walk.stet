@@ -15,16 +15,23 @@ internal data Run {
   flag_stride: Size,
 }
 
-inline fn Run.of(resource: Resource, step: Step, at: Int, flag: Int) -> Run {
-  proved require step.action is :own(held) and held == resource
+// Steps that follow one another and have no nested plans, and where they count from.
+internal type Stretch { steps: [Step], at: Int, flag: Int }
+
+internal inline fn Stretch.run_count(self) -> Size { @steps.size }
+
+internal inline fn Stretch.run(self, i: Int) -> Run {
   claim every memory: Memory {
-    result.slots_from(0, memory) == step.reaches(memory, at, flag)
+    @slots_from(i, memory) == result.slots_from(0, memory) + @slots_from(i + 1, memory)
   }
 
+  step = @steps[i]
+  prove identical(@steps[i..][1..], @steps[i + 1..])
+  :own(resource) = step.action else panic("a stretch has no nested plans")
   Run {
     resource,
-    at: at + step.at,
-    flag: flag + step.flag,
+    at: @at + step.at,
+    flag: @flag + step.flag,
     count: step.count,
     stride: step.stride,
     flag_stride: step.flag_stride,
@@ -46,6 +53,21 @@ inline fn Frame.new(steps: [Step], at: Int, flag: Int) -> Frame {
   Frame { steps, at, flag }
 }
 
+// Removes and returns the steps before the first nested plan.
+inline fn Frame.take_stretch(edit self) -> Stretch {
+  proved require @done == 0
+  claim every memory: Memory {
+    (old self).remaining(memory) == result.slots_from(0, memory) + @remaining(memory)
+  } by {
+    steps_split(old @steps, result.steps.size, memory, @at, @flag)
+  }
+
+  count = @steps.find_where(step => step.action is not :own(_)) else @steps.size
+  stretch = Stretch { steps: @steps[..count], at: @at, flag: @flag }
+  self = Frame.new(@steps[count..], @at, @flag)
+  stretch
+}
+
 // Counts one more turn of the first step, and returns the byte and the flag where that turn starts.
 inline fn Frame.advance(edit self) -> (Int, Int) {
   proved require @steps.size > 0, @steps[0].action is not :own(_)
@@ -61,60 +83,41 @@ inline fn Frame.advance(edit self) -> (Int, Int) {
   start
 }
 
-// It keeps its own stack, so that layouts can nest to any depth. The top two frames are kept out of
-// the list, so most layouts never allocate it.
-internal type Walk { frame: Frame, caller: Frame, older: List<Frame> }
+// It keeps its own stack, so that layouts can nest to any depth. A nested plan that has only
+// resources is returned on the spot, so most layouts never allocate that stack.
+internal type Walk { frame: Frame, callers: List<Frame> }
 
 internal inline fn Walk.new(steps: [Step], at: Size, flag: Size) -> Walk {
   claim every memory: Memory {
     result.remaining(memory) == plan.reached(steps, memory, at, flag)
   }
 
-  Walk { frame: Frame.new(steps, at, flag), caller: Frame { steps: steps[..0] }, older: [] }
+  Walk { frame: Frame.new(steps, at, flag), callers: [] }
 }
 
-// Returns the next run, in the order of the bytes. With no flags, everything is initialized.
-internal inline fn Walk.next(edit self, bytes: [u8], flags: read Flags?) -> Run? {
+// Returns the next stretch, in the order of the bytes. With no flags, everything is initialized.
+internal inline fn Walk.next(edit self, bytes: [u8], flags: read Flags?) -> Stretch? {
   spec memory = Memory { bytes, flags }
   claim (old self).remaining(memory)
-    == if result is some(run) { run.slots_from(0, memory) + @remaining(memory) } else { [] }
+    == if result is some(stretch) { stretch.slots_from(0, memory) + @remaining(memory) } else { [] }
 
   loop {
     invariant @remaining(memory) == (old self).remaining(memory)
 
     if @frame.steps.is_empty() {
-      if @caller.steps.is_empty() {
-        @frame = try @older.pop()
-      } else {
-        @frame = @caller
-        @caller = Frame { steps: @frame.steps[..0] }
-      }
-
+      @frame = try @callers.pop()
       continue
     }
 
     step = @frame.steps[0]
-    if step.action is :own(resource) {
-      prove @frame.remaining(memory)
-        == step.reaches(memory, @frame.at, @frame.flag)
-          + plan.reached(@frame.steps[1..], memory, @frame.at, @frame.flag)
-      @frame = Frame.new(@frame.steps[1..], @frame.at, @frame.flag)
-      return Run.of(resource, step, @frame.at, @frame.flag)
-    }
+    if step.action is :own(_) { return @frame.take_stretch() }
 
     (at, flag) = @frame.advance()
-    steps = nested_steps(step.action, bytes, flags, at, flag)
-    prove (old self).remaining(memory) == plan.reached(steps, memory, at, flag) + @remaining(memory)
-    if steps.is_empty() { continue }
-    if steps is [only] and only.action is :own(resource) {
-      prove plan.reached(steps, memory, at, flag) == only.reaches(memory, at, flag) by {
-        unfold plan.reached(steps, memory, at, flag) 2
-      }
-
-      return Run.of(resource, only, at, flag)
-    }
-
-    @enter(Frame.new(steps, at, flag))
+    var inner = Frame.new(nested_steps(step.action, bytes, flags, at, flag), at, flag)
+    prove (old self).remaining(memory) == inner.remaining(memory) + @remaining(memory)
+    stretch = inner.take_stretch()
+    if not inner.steps.is_empty() { @enter(inner) }
+    return stretch
   }
 }
 
@@ -123,11 +126,7 @@ inline fn Walk.enter(edit self, take inner: Frame) {
     @remaining(memory) == inner.remaining(memory) + (old self).remaining(memory)
   }
 
-  if not @frame.steps.is_empty() {
-    if not @caller.steps.is_empty() { @older.push(@caller) }
-    @caller = @frame
-  }
-
+  if not @frame.steps.is_empty() { @callers.push(@frame) }
   @frame = inner
 }
 
@@ -169,9 +168,14 @@ internal spec fn Run.slots_from(self, i: Int, memory: Memory) -> [Slot] {
   )
 }
 
+// The stretch's initialized resources, from the run at this position on.
+internal spec fn Stretch.slots_from(self, i: Int, memory: Memory) -> [Slot] {
+  if 0 <= i <= @steps.size { plan.reached(@steps[i..], memory, @at, @flag) } else { [] }
+}
+
 // The initialized resources that are still to be found.
 internal spec fn Walk.remaining(self, memory: Memory) -> [Slot] {
-  @frame.remaining(memory) + @caller.remaining(memory) + remaining_in(@older, memory)
+  @frame.remaining(memory) + remaining_in(@callers, memory)
 }
 
 spec fn remaining_in(frames: [Frame], memory: Memory) -> [Slot] {
@@ -196,4 +200,17 @@ internal proof fn run_goes_on(run: Run, i: Int, memory: Memory) {
     } else {
       run.slots_from(i + 1, memory)
     }
+}
+
+proof fn steps_split(steps: [Step], n: Int, memory: Memory, at: Int, flag: Int) {
+  require 0 <= n <= steps.size
+  claim plan.reached(steps, memory, at, flag)
+    == plan.reached(steps[..n], memory, at, flag) + plan.reached(steps[n..], memory, at, flag)
+  decreases n
+
+  if n > 0 {
+    steps_split(steps[1..], n - 1, memory, at, flag)
+    prove identical(steps[..n][1..], steps[1..][..n - 1])
+      and identical(steps[1..][n - 1..], steps[n..])
+  }
 }
