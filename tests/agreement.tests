@@ -53,6 +53,7 @@ fn Site.part(self, i: Int) -> Site {
 }
 
 fn add_sites(edit sites: List<Site>, site: Site) {
+  expect site.place.layout.size() == site.kind.size()
   sites.push(site)
   for i in 0..site.kind.parts().size { add_sites(edit sites, site.part(i)) }
 }
