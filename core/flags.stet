@@ -44,10 +44,7 @@ internal fn Flags.are_all(self, start: Size, end: Size, value: Bool) -> Bool {
   last = (end - 1) >> 6
   wanted = if value { ones } else { 0 }
   proof if every flag in start..end { @is_set(flag) == value } {
-    if first == last {
-      word_is_uniform(self, first, start & 63, (end - 1) & 63, value)
-    } else {
-      word_is_uniform(self, first, start & 63, 63, value)
+    if first != last {
       word_is_uniform(self, last, 0, (end - 1) & 63, value)
       prove every i in first + 1..last { @words[i] == wanted } by {
         word_is_uniform(self, i, 0, 63, value)
@@ -103,8 +100,7 @@ proof fn word_is_uniform(flags: Flags, index: Int, low: Int, high: Int, value: B
     == 0
   decreases high - low
 
-  prove flags.is_set(index * 64 + high) == value
-  prove has_bit(flags.words[index], high) == value by { unfold flags.is_set(index * 64 + high) }
+  prove has_bit(flags.words[index], high) == value
 
   if low < high { word_is_uniform(flags, index, low, high - 1, value) }
 }

@@ -150,6 +150,7 @@ pub fn Layout.choice(cases: [(Str, Layout)]) -> Layout fails LayoutError {
     result.size() == 4 or any case in cases { result.size() == 4 + case.1.shape.size }
   }
 
+  // Switches are merged by their digests, so each has to have its own choice's.
   claim if succeeds {
     every step in result.shape.steps {
       step.action is :switch(switch) and switch.digest == result.shape.digest
@@ -162,7 +163,6 @@ pub fn Layout.choice(cases: [(Str, Layout)]) -> Layout fails LayoutError {
   for i, (name, layout) in cases {
     invariant parts.are(cases[..i]) and parts.is_indexed() and fit_in(parts.list, size, flag_count)
     invariant flag_count <= size
-    invariant size == 0 or any case in cases { size == case.1.shape.size }
 
     parts.add(Part { name, layout, at: tag_size, flag: 1 })
     size = max(size, layout.shape.size)

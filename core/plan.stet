@@ -41,20 +41,16 @@ internal fn record_steps(fields: [Part]) -> List<Step> {
 
     more = steps_at(field.layout, field.at, field.flag)
     for j, step in more {
-      invariant every added in steps { added.action.is_from(fields) }
       invariant if are_told_apart(fields) {
         every start: Start {
           start.run(steps) == start.run_first(i, fields) + start.run(more[..j])
         }
       }
 
-      prove step.action.is_from(fields)
-      prove identical(more[..j + 1], more[..j] + [step])
       prove every start: Start {
         start.run(more[..j + 1]) == start.run(more[..j]) + start.run([step])
       } by {
         one_more_step(more[..j], step, start)
-        only_step([step], start)
       }
 
       proof if are_told_apart(fields) {
@@ -75,19 +71,9 @@ internal fn choice_steps(parts: [Part], digest: Digest) -> List<Step> {
 
   cases =
     parts.map(part => Case { name: part.name, steps: steps_at(part.layout, part.at, part.flag) })
-  prove every i in 0..parts.size {
-    every start: Start { start.run(cases[i].steps) == start.run_part(parts[i]) }
-  }
 
   if cases.all(case => case.steps.is_empty()) { return [] }
-
-  step = Step { action: :switch(Frozen.of(Switch { digest, cases })) }
-  prove every start: Start { start.run([step]) == start.run_active(parts) } by {
-    only_step([step], start)
-    run_of_one(step.action, 0, 0, start)
-  }
-
-  [step]
+  [Step { action: :switch(Frozen.of(Switch { digest, cases })) }]
 }
 
 internal fn array_steps(item: Layout, count: Size) -> List<Step> {
@@ -101,20 +87,13 @@ internal fn array_steps(item: Layout, count: Size) -> List<Step> {
     return []
   }
 
-  if count == 1 {
-    prove every start: Start { start.run_items(item, 1) == start.run(item.shape.steps) } by {
-      run_of_one(:nest(item), item.shape.size, item.shape.flag_count, start)
-    }
-
-    return steps_at(item, 0, 0)
-  }
+  if count == 1 { return steps_at(item, 0, 0) }
 
   [step_over_items(item, count)]
 }
 
 fn step_over_items(item: Layout, count: Count) -> Step {
   claim every start: Start { start.run([result]) == start.run_items(item, count) } by {
-    only_step([result], start)
     items_make_one_run(item, count, result.stride, result.flag_stride, start)
   }
 
@@ -138,10 +117,7 @@ fn steps_at(part: Layout, at: Size, flag: Size) -> List<Step> {
   claim every start: Start {
     start.run(result) == start.after(at, flag).run(part.shape.steps)
   } by {
-    if part.shape.steps.size > max_spliced_steps {
-      only_step(result, start)
-      run_of_one(:nest(part), 0, 0, start.after(at, flag))
-    } else {
+    if part.shape.steps.size <= max_spliced_steps {
       steps_shift(part.shape.steps, result, at, flag, start)
     }
   }
@@ -164,7 +140,6 @@ fn add_step(edit steps: List<Step>, take step: Step) {
     start.run(steps + [step]) == start.run(steps) + start.run([step])
   } by {
     one_more_step(steps, step, start)
-    only_step([step], start)
   }
 
   if edit steps.last() is some(last) and last.action.is_same(step.action) {

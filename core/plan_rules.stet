@@ -46,10 +46,7 @@ internal proof fn plan_is_right(layout: Layout, memory: Memory, at: Int, flag: I
 
   start = Start { memory, at, flag }
   steps = layout.shape.steps
-  if layout.shape.form is :resource(resource) {
-    only_step(steps, start)
-    run_of_one(:own(resource), 0, 0, start)
-  }
+  if layout.shape.form is :resource(resource) { run_of_one(:own(resource), 0, 0, start) }
 
   if layout.shape.form is :record(fields) {
     prove every field in fields.list {
@@ -59,19 +56,13 @@ internal proof fn plan_is_right(layout: Layout, memory: Memory, at: Int, flag: I
     }
 
     fields_are_reached(fields.list.size, layout, fields.list, start)
-    prove start.run(steps) == start.run_first(fields.list.size, fields.list) by {
-      unfold is_record_plan(steps, fields.list)
-    }
+    prove start.run(steps) == start.run_first(fields.list.size, fields.list)
   }
 
   if layout.shape.form is :choice(cases) {
     tag = memory.tag(at)
     if tag < cases.list.size {
       plan_is_right(cases.list[tag].layout, memory, at + 4, flag + 1)
-    }
-
-    prove start.run(steps) == start.run_active(cases.list) by {
-      unfold is_choice_plan(steps, cases.list)
     }
   }
 
@@ -81,9 +72,6 @@ internal proof fn plan_is_right(layout: Layout, memory: Memory, at: Int, flag: I
     }
 
     items_are_reached(count, layout, item, start)
-    prove start.run(steps) == start.run_items(item, count) by {
-      unfold is_array_plan(steps, item, count)
-    }
   }
 }
 

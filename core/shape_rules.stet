@@ -140,11 +140,7 @@ internal proof fn part_is_inside(layout: Layout, i: Int) {
   claim 0 <= shape.part_at(i) <= shape.size - shape.part(i).shape.size
   claim 0 <= shape.part_flag(i) <= shape.flag_count - shape.part(i).shape.flag_count
 
-  if shape.form is not :choice(_) {
-    parts_are_in_order(layout, 0, i)
-    parts_touch(layout, i)
-    parts_are_in_order(layout, i + 1, shape.part_count())
-  }
+  if shape.form is not :choice(_) { parts_touch(layout, i) }
 }
 
 // No two fields or items share a byte or a flag.
@@ -155,9 +151,6 @@ internal proof fn parts_are_apart(layout: Layout, i: Int, j: Int) {
 
   claim shape.part_at(i) + shape.part(i).shape.size <= shape.part_at(j)
   claim shape.part_flag(i) + shape.part(i).shape.flag_count <= shape.part_flag(j)
-
-  parts_touch(layout, i)
-  parts_are_in_order(layout, i + 1, j)
 }
 
 internal proof fn parts_touch(layout: Layout, i: Int) {
@@ -167,19 +160,4 @@ internal proof fn parts_touch(layout: Layout, i: Int) {
 
   claim shape.part_at(i) + shape.part(i).shape.size == shape.part_at(i + 1)
   claim shape.part_flag(i) + shape.part(i).shape.flag_count == shape.part_flag(i + 1)
-}
-
-proof fn parts_are_in_order(layout: Layout, i: Int, j: Int) {
-  spec shape = layout.shape
-
-  require shape.form is not :choice(_), 0 <= i <= j <= shape.part_count()
-
-  claim shape.part_at(i) <= shape.part_at(j) and shape.part_flag(i) <= shape.part_flag(j)
-
-  decreases j
-
-  if i < j {
-    parts_are_in_order(layout, i, j - 1)
-    parts_touch(layout, j - 1)
-  }
 }

@@ -199,7 +199,6 @@ pub fn Value.take_handle(edit self, place: Place) -> u64 fails Refusal {
 
   handle = @handle(place)
   @mark(place, false)
-  proof resource_is_held(old self, place)
   proof if (old self).can_judge(place) { place_is_replaced(old self, self, place) }
   handle
 }

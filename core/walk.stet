@@ -26,7 +26,6 @@ internal inline fn Stretch.run(self, i: Int) -> Run {
   }
 
   step = @steps[i]
-  prove identical(@steps[i..][1..], @steps[i + 1..])
   :own(resource) = step.action else panic("a stretch has no nested plans")
   Run {
     resource,
@@ -114,6 +113,8 @@ internal inline fn Walk.next(edit self, bytes: [u8], flags: read Flags?) -> Stre
 
     (at, flag) = @frame.advance()
     var inner = Frame.new(nested_steps(step.action, bytes, flags, at, flag), at, flag)
+
+    // The nested plan's resources come before all that was left.
     prove (old self).remaining(memory) == inner.remaining(memory) + @remaining(memory)
     stretch = inner.take_stretch()
     if not inner.steps.is_empty() { @enter(inner) }
@@ -148,7 +149,6 @@ inline fn nested_steps(
     :switch(switch) => {
       if flags is some(marks) and not marks.has(flag) { return [] }
       tag = bytes.load_le32(at)
-      prove tag == memory.tag(at) by { unfold memory.tag(at) }
       switch.cases[tag].steps
     }
   }
@@ -208,9 +208,5 @@ proof fn steps_split(steps: [Step], n: Int, memory: Memory, at: Int, flag: Int) 
     == plan.reached(steps[..n], memory, at, flag) + plan.reached(steps[n..], memory, at, flag)
   decreases n
 
-  if n > 0 {
-    steps_split(steps[1..], n - 1, memory, at, flag)
-    prove identical(steps[..n][1..], steps[1..][..n - 1])
-      and identical(steps[1..][n - 1..], steps[n..])
-  }
+  if n > 0 { steps_split(steps[1..], n - 1, memory, at, flag) }
 }

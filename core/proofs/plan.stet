@@ -40,7 +40,6 @@ proof fn items_are_reached(n: Int, layout: Layout, item: Layout, start: Start) {
     run_splits(:nest(item), n - 1, 1, item.shape.size, item.shape.flag_count, start)
     last = start.item(item, n - 1)
     run_of_one(:nest(item), item.shape.size, item.shape.flag_count, last)
-    prove last.suits(item)
   }
 }
 
@@ -86,15 +85,7 @@ proof fn one_more_step(steps: [Step], step: Step, start: Start) {
   claim start.run(steps + [step])
     == start.run(steps) + step.reaches(start.memory, start.at, start.flag)
 
-  if steps.size > 0 {
-    one_more_step(steps[1..], step, start)
-    prove identical((steps + [step])[1..], steps[1..] + [step])
-  }
-}
-
-proof fn only_step(steps: [Step], start: Start) {
-  require steps.size == 1
-  claim start.run(steps) == steps[0].reaches(start.memory, start.at, start.flag)
+  if steps.size > 0 { one_more_step(steps[1..], step, start) }
 }
 
 proof fn steps_shift(steps: [Step], moved: [Step], at: Int, flag: Int, start: Start) {
@@ -135,10 +126,8 @@ proof fn last_step_grows(before: [Step], step: Step, after: [Step], start: Start
   claim start.run(after) == start.run(before + [step])
 
   (first, both) = (before[n], after[n])
-  one_more_step(before, step, start)
   one_more_step(before[..n], first, start)
   one_more_step(before[..n], both, start)
-  prove identical(before, before[..n] + [first]) and identical(after, before[..n] + [both])
   run_splits(
     both.action,
     first.count,
@@ -155,9 +144,6 @@ proof fn step_advances(step: Step, stride: Size, flag_stride: Size, start: Start
   require step.can_advance_by(stride, flag_stride)
   claim step.reaches(start.memory, start.at, start.flag)
     == start.after(step.at, step.flag).repeat(step.action, step.count, stride, flag_stride)
-
-  run_of_one(step.action, stride, flag_stride, start.after(step.at, step.flag))
-  run_of_one(step.action, step.stride, step.flag_stride, start.after(step.at, step.flag))
 }
 
 proof fn items_have_no_steps(item: Layout, count: Int, start: Start) {
@@ -208,14 +194,10 @@ proof fn items_make_one_run(
       flag_stride,
       start.after(only.at, only.flag),
     )
-    only_step(item.shape.steps, start)
-    step_advances(only, stride, flag_stride, start)
   }
 }
 
 proof fn actions_are_told_apart(fields: [Part], one: Action, other: Action) {
   require are_told_apart(fields), one.is_from(fields), other.is_from(fields)
   claim not one.collides_with(other)
-
-  prove one.is_told_from(fields) by { unfold are_told_apart(fields) }
 }

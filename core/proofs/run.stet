@@ -28,8 +28,6 @@ proof fn next_slot_is_later(whole: View, done: [Slot], slot: Slot, rest: [Slot])
   claim every earlier in done { earlier.at + 8 <= slot.at }
 
   view.slots_are_in_order(whole)
-  prove whole.slots()[done.size] == slot
-  prove every i in 0..done.size { whole.slots()[i] == done[i] }
 }
 
 proof fn copy_goes_on(
@@ -59,18 +57,7 @@ proof fn copy_goes_on(
 
   claim has_copied(done + [slot], source, target, before, now)
 
-  unfold has_copied(done, source, was, before, then)
   unfold has_copied(done + [slot], source, target, before, now)
-  unstored = Memory { bytes: was, flags: none }
-  prove every earlier in done { stored.handle(earlier.at) == unstored.handle(earlier.at) } by {
-    if 0 <= earlier.at <= target.size - 8 {
-      view.handles_go_by_bytes(stored, earlier.at, unstored, earlier.at)
-    }
-  }
-
-  prove stored.references(done) == unstored.references(done)
-  prove (done + [slot])[done.size] == slot
-  prove every i in 0..source.size { target[i] == source[i] or view.covers(done + [slot], i) }
 }
 
 proof fn copy_ends(layout: Layout, source: [u8], target: [u8], before: History?, now: History?) {
@@ -81,9 +68,7 @@ proof fn copy_ends(layout: Layout, source: [u8], target: [u8], before: History?,
 
   claim was_copied(view.of_bytes(layout, target), original, before, now)
 
-  unfold has_copied(original.slots(), source, target, before, now)
   view.copy_is_alike(view.of_bytes(layout, target), original)
-  prove view.shifted(original.slots(), 0) == original.slots()
 }
 
 proof fn copy_is_undone(
@@ -100,8 +85,6 @@ proof fn copy_is_undone(
   })
 
   claim history.is_undone(before, now)
-
-  unfold has_copied(done, source, target, before, then)
 }
 
 // It doesn't matter where the two parts are.
@@ -120,15 +103,4 @@ internal proof fn copy_is_anywhere(
   view.same_owns_same(twin_there, twin)
   view.same_owns_same(original_there, original)
   view.copy_is_alike(original_there, original)
-  prove every i in 0..original.layout.shape.size {
-    if view.covers(original.slots(), original.at + i) {
-      view.covers(original_there.slots(), original_there.at + i)
-    }
-  } by {
-    shift_covers(original.slots(), original_there.at - original.at, original.at + i)
-  }
-}
-
-proof fn shift_covers(slots: [Slot], bytes: Int, byte: Int) {
-  claim if view.covers(slots, byte) { view.covers(view.shifted(slots, bytes), byte + bytes) }
 }

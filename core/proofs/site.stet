@@ -17,7 +17,6 @@ internal proof fn site_is_inside(site: Site, memory: Memory) {
   if site is :inside(parent, i) {
     site_is_inside(parent, memory)
     layout.part_is_inside(parent.layout(), i)
-    prove identical(part, parent.view(memory).part(i))
   }
 }
 
@@ -46,7 +45,6 @@ internal proof fn change_is_local(site: Site, before: Memory, after: Memory) {
   if site is :inside(parent, i) {
     site_is_inside(parent, before)
     layout.part_is_inside(parent.layout(), i)
-    prove identical(site.view(before), parent.view(before).part(i))
     change_is_local(parent, before, after)
     parent_follows(parent.view(before), i, after, site.root().shape.flag_count)
   }
@@ -86,9 +84,6 @@ proof fn one_more_part(parent: View, n: Int) {
     first_own(parent, n, reference)
       == first_own(parent, n - 1, reference) + parent.part(n - 1).owns(reference)
   }
-
-  prove parent.memory.references(parent.slots_of_first(n))
-    == parent.memory.references(parent.slots_of_first(n - 1)) + parent.part(n - 1).references()
 }
 
 proof fn first_follow(parent: View, n: Int, i: Int, after: Memory, flag_count: Int) {
@@ -162,7 +157,6 @@ proof fn choice_is_found(site: Site, memory: Memory, flag: Int, end: Int) {
   if site is :inside(parent, i) {
     outer = parent.view(memory)
     layout.part_is_inside(outer.layout, i)
-    prove identical(part, outer.part(i))
     choice_is_found(parent, memory, flag, end)
     prove every j in 0..outer.part_count() {
       if j != i and outer.has_part(j) { not has_choice(outer.part(j), flag, end) }
@@ -200,8 +194,6 @@ internal proof fn stays_active(
       choice_is_found(emptied, before, outer.flag, outer.end_flag())
       choice_is_inside(hole, outer.flag, outer.end_flag())
     }
-
-    prove after.tag(outer.at) == before.tag(outer.at)
   }
 }
 

@@ -53,9 +53,7 @@ proof fn case_starts_empty(before: Value, after: Value, case: Place, choice: Con
     site.site_is_inside(parent, before.memory())
     layout.part_is_inside(parent.layout(), i)
     prove was.holds_none()
-    view.owns_nothing(was)
     prove identical(now.part(i), after.view(case)) and now.has_part(i)
-    prove after.holds_none(case)
     view.owns_nothing(now.part(i))
     prove now.slots().size == 0 and now.is_sound()
     site.change_is_local(parent, before.memory(), after.memory())

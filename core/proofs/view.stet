@@ -20,10 +20,7 @@ internal proof fn slots_are_in_order(view: View) {
   if not view.is_choice() {
     first_slots_are_in_order(view, view.part_count())
   } else {
-    if view.has_part(view.tag()) {
-      slots_are_in_order(view.part(view.tag()))
-      layout.part_is_inside(view.layout, view.tag())
-    }
+    if view.has_part(view.tag()) { slots_are_in_order(view.part(view.tag())) }
   }
 }
 
@@ -36,17 +33,7 @@ proof fn first_slots_are_in_order(view: View, n: Int) {
     last = view.part(n - 1)
     first_slots_are_in_order(view, n - 1)
     slots_are_in_order(last)
-    layout.part_is_inside(view.layout, n - 1)
-    layout.parts_touch(view.layout, n - 1)
-    orders_join(view.slots_of_first(n - 1), last.slots(), view.at, last.at, last.end())
   }
-}
-
-proof fn orders_join(first: [Slot], second: [Slot], start: Int, middle: Int, end: Int) {
-  require start <= middle <= end,
-    are_in_order(first, start, middle),
-    are_in_order(second, middle, end)
-  claim are_in_order(first + second, start, end)
 }
 
 // An empty part or a plain one owns nothing, whatever its bytes are.
@@ -90,15 +77,8 @@ proof fn first_cover(view: View, n: Int, i: Int, byte: Int) {
     if i != n - 1 {
       slots_are_in_order(view.part(n - 1))
       layout.parts_are_apart(view.layout, min(i, n - 1), max(i, n - 1))
-      prove not covers(view.part(n - 1).slots(), byte)
     }
-
-    covers_join(view.slots_of_first(n - 1), view.part(n - 1).slots(), byte)
   }
-}
-
-proof fn covers_join(first: [Slot], second: [Slot], byte: Int) {
-  claim if covers(first + second, byte) { covers(first, byte) or covers(second, byte) }
 }
 
 internal spec fn shifted(slots: [Slot], bytes: Int) -> [Slot] {
@@ -112,16 +92,12 @@ internal proof fn copy_is_alike(twin: View, view: View) {
   claim if view.is_sound() { twin.is_sound() }
   decreases (view.layout.shape.weight(), view.part_count() + 1)
 
-  prove view.layout.shape.flag_count == 0 or twin.mark(0) == view.mark(0)
-
   if not view.is_choice() {
     first_are_alike(twin, view, view.part_count())
   } else {
     tags_are_alike(twin, view)
     prove every flag in twin.flag..twin.end_flag() {
       twin.memory.is_set(flag) == view.memory.is_set(flag - twin.flag + view.flag)
-    } by {
-      prove twin.mark(flag - twin.flag) == view.mark(flag - twin.flag)
     }
 
     if view.has_part(view.tag()) {
@@ -153,15 +129,10 @@ proof fn part_is_copy(twin: View, view: View, i: Int) {
 
   (shape, part) = (view.layout.shape, view.part(i))
   layout.part_is_inside(view.layout, i)
-  prove every k in 0..part.layout.shape.flag_count { twin.part(i).mark(k) == part.mark(k) } by {
-    prove twin.mark(shape.part_flag(i) + k) == view.mark(shape.part_flag(i) + k)
-  }
 
   prove every k in 0..part.layout.shape.size {
     twin.part(i).byte(k) == part.byte(k) or covers(part.slots(), part.at + k)
   } by {
-    prove twin.byte(shape.part_at(i) + k) == view.byte(shape.part_at(i) + k)
-      or covers(view.slots(), part.at + k)
     part_covers(view, i, part.at + k)
   }
 }
@@ -171,28 +142,12 @@ proof fn tags_are_alike(twin: View, view: View) {
   claim twin.tag() == view.tag()
 
   if view.has_part(view.tag()) { slots_are_in_order(view.part(view.tag())) }
-  prove every slot in view.slots() { slot.at >= view.at + 4 }
-  prove every i in 0..4 { twin.byte(i) == view.byte(i) }
-  tags_go_by_bytes(twin, view)
 }
 
 internal proof fn tags_go_by_bytes(one: View, other: View) {
   require one.fits(), other.fits(), one.is_choice(), other.is_choice()
   require every i in 0..4 { one.byte(i) == other.byte(i) }
   claim one.tag() == other.tag()
-
-  unfold one.memory.tag(one.at)
-  unfold other.memory.tag(other.at)
-}
-
-internal proof fn handles_go_by_bytes(one: Memory, at: Int, other: Memory, other_at: Int) {
-  require 0 <= at, at + 8 <= one.bytes.size <= 1 << 48
-  require 0 <= other_at, other_at + 8 <= other.bytes.size <= 1 << 48
-  require every i in 0..8 { one.bytes[at + i] == other.bytes[other_at + i] }
-  claim one.handle(at) == other.handle(other_at)
-
-  unfold one.handle(at)
-  unfold other.handle(other_at)
 }
 
 // A part that's moved, or left alone, owns what it did.
@@ -205,20 +160,7 @@ internal proof fn same_owns_same(twin: View, view: View) {
   slots_are_in_order(view)
   prove every slot in view.slots() {
     twin.memory.handle(slot.at + twin.at - view.at) == view.memory.handle(slot.at)
-  } by {
-    same_has_handle(twin, view, slot.at - view.at)
   }
-
-  prove every i in 0..view.slots().size { twin.references()[i] == view.references()[i] }
-}
-
-proof fn same_has_handle(twin: View, view: View, at: Int) {
-  require twin.is_same_as(view), 0 <= at <= view.layout.shape.size - 8
-  claim twin.memory.handle(twin.at + at) == view.memory.handle(view.at + at)
-
-  prove every i in 0..8 { twin.byte(at + i) == view.byte(at + i) }
-
-  handles_go_by_bytes(twin.memory, twin.at + at, view.memory, view.at + at)
 }
 
 // One test of a range of flags says whether a part is whole.
@@ -228,10 +170,7 @@ internal proof fn flags_show_whole(view: View) {
   decreases (view.layout.shape.weight(), view.part_count() + 1)
 
   if not view.is_choice() { first_flags_show_whole(view, view.part_count()) }
-  if view.is_choice() and view.has_part(view.tag()) {
-    flags_show_whole(view.part(view.tag()))
-    layout.part_is_inside(view.layout, view.tag())
-  }
+  if view.is_choice() and view.has_part(view.tag()) { flags_show_whole(view.part(view.tag())) }
 }
 
 proof fn first_flags_show_whole(view: View, n: Int) {
@@ -247,7 +186,5 @@ proof fn first_flags_show_whole(view: View, n: Int) {
   if n > 0 {
     first_flags_show_whole(view, n - 1)
     flags_show_whole(view.part(n - 1))
-    layout.part_is_inside(view.layout, n - 1)
-    layout.parts_touch(view.layout, n - 1)
   }
 }
