@@ -66,15 +66,26 @@ A resource is a u64 handle, and `kind` is a number of yours that's passed to the
 A misuse, such as a second move of one field, fails with a `Refusal`. For your own tests, the package has a `FakeHost` that panics at a double release.
 
 ## What's proved, and what's only tested
-These are proved:
-- A record, a choice or an array is copyable just when all of its parts are, and every copy of an uncopyable layout fails.
-- A refused call changes no value and no host.
-- A move, a copy or `take_handle` succeeds only if all of its source was marked as initialized. A move, a copy or `put_handle` succeeds only if none of its target was, and leaves all of it marked.
-- After a move, `take_handle` or `clear`, none of that part is marked as initialized. A failed copy changes none of those marks.
+These are proved, for every layout and every host:
+- **Each resource is released exactly once.** A value owns what's in its initialized, active fields. Each call changes that by just what it puts, takes, moves, copies or clears. `clear` and `clean_up` release just what's owned, in order, with the right operation, kind and handle, so a moved or inactive field is never released. core/lifetime.stet adds these up for any series of calls on two values, misuses and failed copies included.
+- **A copy that fails** has released just what it acquired. Its source is unchanged, and its target is still empty.
+- **A copy that succeeds** has cloned or retained each of its source's resources once, and owns what the host gave it. Its other bytes are the source's.
+- A record, a choice or an array is copyable just when all of its parts are, and every copy of an uncopyable layout is refused.
+- A call is refused just when it's a misuse, and then it changes no value and no host.
+- A call stores, moves or returns exactly the bytes or the handle that it should, and changes nothing outside the places that it names. For `select`, that's the case's choice.
+- A part is `whole` just when all of its active fields and tags are initialized.
+- A layout has the parts that were described, and its fields and items don't overlap. A description is refused only if it repeats a name or is too large. `part` and `item` find just the part that's named.
 
-Deriving and running the plans is only tested, as is finding a place. So these are tested and not proved: that each resource is released exactly once, that moved and inactive fields are never released, that a failed copy restores every count, and that a valid call isn't refused. The tests compare each host call and each part with a plain model (tests/model.tests), on random layouts, calls and failures. test/large.stet runs a million rows, 100,000 fields and 20,000 levels of nesting.
+The proofs stop here:
+- **Digests.** Layouts are compared by SHA-256. The claims about resources, moves, copies and being whole suppose that no two different layouts which get compared have the same digest. That a digest covers all of a description is only tested.
+- **Your host.** The claims say what it's asked to do. It has to do that, and acquire nothing in an operation that fails. Giving a value one handle twice counts as two resources.
+- **Panics.** The claims are about calls that return or fail. Indexes and sums are checked at run time, and it's only tested that no call panics or loops forever. If your host panics, the values in use are lost without a cleanup.
 
-Indexes and sums are checked at run time. If your host panics, the values in use are lost without a cleanup.
+These are only tested too: following a dotted path, which `Refusal` a misuse gets, that a failed copy's releases come after its last clone or retain, `Value.scoped`, that plans are compact, and their listings. The compiler rejects a program that drops or duplicates a value, and test/misuse.sh tests that it does.
+
+The tests also compare each host call and each part with a plain model (tests/model.tests), on random layouts, calls and failures. test/large.stet runs a million rows, 100,000 fields and 20,000 levels of nesting.
+
+To read the claims, start at core/value.stet. Their terms are in core/value_rules.stet, and core/memory.stet defines what a value owns, from its description alone. `stet prove` calls some claims empty or not built for the demo's, the benchmark's and the large run's hosts, which keep no history or never fail. They're proved in full for the host in proved.stet, which wraps any other.
 
 ## Speed
 These are from bench/main.stet, whose host only counts. Its row has 68 bytes and three resources, one of them in a choice.
