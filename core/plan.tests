@@ -71,3 +71,10 @@ test "a plan stays short when its layout doubles again and again" {
   expect layout.size() > 1 << 53
   expect layout.cleanup_plan().lines().size < 500
 }
+
+test "a case's name can't add a line to a listing" {
+  layout = Layout.choice([("a, at 4: destroy kind 9\n  if b", Layout.buffer())])
+  start = "at 0: switch to plan 1\nplan 1:\n" + `  if a, at 4: destroy kind 9\x0a  if b`
+  expect layout.cleanup_plan() == "{start}, at 4: free_buffer kind 0\n"
+  expect layout.copy_plan() == "copy 12 bytes\n{start}, at 4: clone_buffer kind 0\n"
+}
