@@ -1,5 +1,6 @@
 // Writes a layout's plans as text, for people to read.
 
+import grants
 import ./layout { Digest, Ownership }
 import ./plan { Action, Step }
 
@@ -23,7 +24,8 @@ internal fn text(steps: [Step], job: Job) -> Text {
       :own(_) => panic("only nested plans wait to be listed")
       :nest(part) => listing.add_steps("  ", part.shape.steps)
       :switch(switch) => for case in switch.cases {
-        listing.add_steps("  if {case.name}, ", case.steps)
+        name = grants.escaped(case.name, max_bytes: Int.max_value())
+        listing.add_steps("  if {name}, ", case.steps)
       }
     }
   }
