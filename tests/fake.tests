@@ -36,3 +36,14 @@ test "a retain after the last release panics, even if the budget is spent" {
   fake.release(0, handle)
   expect panics_at(fake, :retain, 0, handle)
 }
+
+test "an operation panics just when its resource is dead or of another kind" {
+  (operation, ownership) = (each(Operation.all), each(Ownership.all))
+  (kind, is_live) = (u32(each(0, 1)), each(true, false))
+  var fake = FakeHost { budget: each(none, 0, 1) }
+  handle = fake.make(ownership)
+  if not is_live { fake.live.clear() }
+
+  is_fair = is_live and kind == 0 and ownership == operation.ownership
+  expect panics_at(fake, operation, kind, handle) == not is_fair
+}
