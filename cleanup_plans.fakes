@@ -38,6 +38,7 @@ pub FakeHost is Host {
 
   fn retain(edit self, kind: u32, handle: u64) fails Exhausted {
     @calls.push("retain {handle}")
+    @add_to_count(:counted, kind, handle, 0)
     @spend()
     @add_to_count(:counted, kind, handle, 1)
   }
