@@ -196,5 +196,6 @@ spec fn joined(earlier: History, later: History) -> History {
     copied: earlier.copied + later.copied,
     acquired: earlier.acquired + later.acquired,
     released: earlier.released + later.released,
+    early_releases: history.early_releases_of_both(earlier, later),
   }
 }

@@ -167,7 +167,7 @@ internal fn acquire_all<H: Host>(layout: Layout, source: [u8], edit target: [u8]
           undo(layout, source, target, acquired, edit host)
           prove all[..acquired] == done
           proof if is_right {
-            copy_is_undone(done, source, target, before, then, host.history())
+            copy_is_undone(all, done, source, target, before, then, host.history())
           }
 
           fail problem
@@ -301,7 +301,7 @@ internal spec fn copy_ended(
     if has_succeeded {
       was_copied(view.of_bytes(layout, target), view.of_bytes(layout, source), before, now)
     } else {
-      history.is_undone(before, now)
+      history.is_undone(view.of_bytes(layout, source).references(), before, now)
     }
   }
 }

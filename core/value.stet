@@ -315,13 +315,14 @@ pub fn Value.clone<H: Host>(self, edit host: H) -> Value fails Refusal | H.Failu
     if succeeds {
       run.was_copied(result.whole(), @whole(), was, now) and if @is_sound() { result.is_sound() }
     } else {
-      history.is_undone(was, now)
+      history.is_undone(@whole().references(), was, now)
     }
   }
 
   if not @layout.is_copyable() { fail :uncopyable }
   if not @flags.are_all(0, @layout.shape.flag_count, true) { fail :not_whole }
 
+  proof view.same_owns_same(view.of_bytes(@layout, @bytes), @whole())
   var bytes = copy @bytes
   run.acquire_all(@layout, @bytes, edit bytes, edit host)
   twin = Value { layout: @layout, bytes, flags: @flags }
@@ -352,7 +353,7 @@ pub fn Value.copy_from<H: Host>(edit self, target: Place, source: Value, part: P
       run.was_copied(@view(target), source.view(part), was, now)
         and @has_traded(old self, [], @view(target).references())
     } else {
-      history.is_undone(was, now) and @has_traded(old self, [], [])
+      history.is_undone(source.view(part).references(), was, now) and @has_traded(old self, [], [])
     }
   } by {
     if (old self).is_active(target) { place_is_replaced(old self, self, target) }
@@ -360,7 +361,11 @@ pub fn Value.copy_from<H: Host>(edit self, target: Place, source: Value, part: P
 
   if not part.layout.is_copyable() { fail :uncopyable }
   check_transfer(self, target, source, part)
-  proof if source.can_judge(part) { place_is_inside(source, part) }
+  proof if source.can_judge(part) {
+    place_is_inside(source, part)
+    bytes_own_the_same(source, part)
+  }
+
   run.duplicate(target.layout, source.bytes, part.at, edit @bytes, target.at, edit host)
   @mark(target, true)
   proof if can_judge_transfer(old self, target, source, part) {
@@ -387,7 +392,8 @@ pub fn Value.copy_within<H: Host>(edit self, target: Place, part: Place, edit ho
       run.was_copied(@view(target), (old self).view(part), was, now)
         and @has_traded(old self, [], @view(target).references())
     } else {
-      history.is_undone(was, now) and @has_traded(old self, [], [])
+      history.is_undone((old self).view(part).references(), was, now)
+        and @has_traded(old self, [], [])
     }
   } by {
     if (old self).is_active(target) { place_is_replaced(old self, self, target) }
@@ -402,7 +408,11 @@ pub fn Value.copy_within<H: Host>(edit self, target: Place, part: Place, edit ho
 
   if not part.layout.is_copyable() { fail :uncopyable }
   check_transfer(self, target, self, part)
-  proof if @can_judge(part) { place_is_inside(self, part) }
+  proof if @can_judge(part) {
+    place_is_inside(self, part)
+    bytes_own_the_same(self, part)
+  }
+
   run.duplicate_within(target.layout, edit @bytes, part.at, target.at, edit host)
   @mark(target, true)
   proof if can_judge_transfer(old self, target, old self, part) {

@@ -72,6 +72,7 @@ proof fn copy_ends(layout: Layout, source: [u8], target: [u8], before: History?,
 }
 
 proof fn copy_is_undone(
+  all: [Slot],
   done: [Slot],
   source: [u8],
   target: [u8],
@@ -79,12 +80,13 @@ proof fn copy_is_undone(
   then: History?,
   now: History?,
 ) {
+  require done.size <= all.size, all[..done.size] == done
   require has_copied(done, source, target, before, then)
   require grows_by(then, now, History {
     released: Memory { bytes: target, flags: none }.references(done),
   })
 
-  claim history.is_undone(before, now)
+  claim history.is_undone(Memory { bytes: source, flags: none }.references(all), before, now)
 }
 
 // It doesn't matter where the two parts are.

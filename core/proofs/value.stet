@@ -100,6 +100,14 @@ spec fn Value.bytes_of(self, place: Place) -> View {
   view.of_bytes(place.layout, @bytes[place.at..@view(place).end()])
 }
 
+// A copy reads no flags, since its source is whole.
+proof fn bytes_own_the_same(value: Value, part: Place) {
+  require value.view(part).fits(), value.holds_all(part)
+  claim value.bytes_of(part).references() == value.view(part).references()
+
+  view.same_owns_same(value.bytes_of(part), value.view(part))
+}
+
 proof fn copy_is_in_place(
   before: Value,
   after: Value,
