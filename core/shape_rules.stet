@@ -6,6 +6,7 @@ part of layout
 spec fn Shape.suits_its_form(self) -> Bool {
   @has_room_for_parts()
     and min(@size, 1) <= @flag_count <= @size
+    and @is_copyable == @has_only_copyable_parts()
     and @is_plain == @has_only_plain_parts()
     and if @form is :record(parts) | :choice(parts) { parts.is_indexed() }
 }
@@ -97,6 +98,15 @@ spec fn Shape.has_room_for_parts(self) -> Bool {
       @size >= 4 and @flag_count >= 1 and fit_in(cases.list, @size - 4, @flag_count - 1)
     :array(item, count) =>
       @size == count * item.shape.size and @flag_count == count * item.shape.flag_count
+  }
+}
+
+spec fn Shape.has_only_copyable_parts(self) -> Bool {
+  match @form {
+    :plain => true
+    :resource(resource) => resource.ownership != :uncopyable
+    :record(parts) | :choice(parts) => every part in parts.list { part.layout.shape.is_copyable }
+    :array(item, _) => item.shape.is_copyable
   }
 }
 
