@@ -217,7 +217,15 @@ pub fn Layout.is_same(self, other: Layout) -> Bool { @shape.digest == other.shap
 
 // Finds a part by a path of fields, cases and items, such as "rows.3.cell.text". With no path, it's
 // the whole value.
-pub fn Layout.place(self, path: Str = "") -> Place fails NoSuchPart { place.find(self, path) }
+pub fn Layout.place(self, path: Str = "") -> Place fails NoSuchPart {
+  claim if place.site_at(self, path) is some(site) {
+    succeeds and identical(result.site, site)
+  } else {
+    fails
+  }
+
+  place.find(self, path)
+}
 
 // The steps of a copy, one to a line, or none if the layout is uncopyable.
 pub fn Layout.copy_plan(self) -> Text? {

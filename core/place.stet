@@ -41,13 +41,10 @@ NoSuchPart is Shown {
 }
 
 internal fn find(root: Layout, path: Str) -> Place fails NoSuchPart {
-  claim if succeeds { identical(result.site.root(), root) }
-  claim if path.is_empty() { succeeds and result.site is :whole(_) }
-
   var place = Place { root: root.shape.digest, layout: root, site: proof_only(:whole(root)) }
   if path.is_empty() { return place }
   for name in path.split('.') {
-    invariant identical(place.site.root(), root)
+    invariant identical(followed(place.site, _rest.remaining()), site_at(root, path))
 
     place.enter(name)
   }
@@ -84,6 +81,12 @@ internal fn Place.end(self) -> Int { @at + @layout.shape.size }
 internal fn Place.end_flag(self) -> Int { @flag + @layout.shape.flag_count }
 
 fn Place.enter(edit self, name: Str) fails NoSuchPart {
+  claim if position_of(old @layout, name) is some(i) {
+    succeeds and identical(@site, Site.inside(old @site, i))
+  } else {
+    fails
+  }
+
   shape = @layout.shape
   match shape.form {
     :record(fields) => {
@@ -143,6 +146,24 @@ spec fn is_named(layout: Layout, i: Int, name: Str) -> Bool {
   0 <= i < layout.shape.part_count() and match layout.shape.form {
     :record(parts) | :choice(parts) => parts.list[i].name == name
     else => name.to_int() is some(index) and index == i
+  }
+}
+
+// Where a dotted path leads, if anywhere.
+internal spec fn site_at(root: Layout, path: Str) -> Site? {
+  followed(:whole(root), if path.is_empty() { [] } else { path.bytes.parts('.') })
+}
+
+spec fn followed(site: Site, names: [List<u8>]) -> Site? {
+  if names.size == 0 { return site }
+  followed(:inside(site, try position_of(site.layout(), names[0])), names[1..])
+}
+
+spec fn position_of(layout: Layout, name: [u8]) -> Int? {
+  match layout.shape.form {
+    :plain | :resource(_) => none
+    :record(parts) | :choice(parts) => parts.list.find_where(part => part.name.bytes == name)
+    :array(_, count) => if name.to_int() is some(i) and 0 <= i < count { i } else { none }
   }
 }
 

@@ -37,3 +37,10 @@ test "a part that isn't there is named in the failure" {
   expect sample().place("cells.{index}") fails NoSuchPart { name: "{index}" }
   expect sample().place("cells").item(index) fails NoSuchPart { name: "{index}" }
 }
+
+test "a path can't name a field that has a dot in its name, but `part` can" {
+  inner = Layout.record([("b", Layout.plain(4))])
+  layout = Layout.record([("", Layout.plain(1)), ("a.b", Layout.plain(2)), ("a", inner)])
+  expect layout.place("a.b").layout.size() == 4 and layout.place().part("a.b").layout.size() == 2
+  expect layout.place("").layout.size() == 7 and layout.place().part("").layout.size() == 1
+}
