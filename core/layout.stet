@@ -218,6 +218,7 @@ pub fn Layout.is_same(self, other: Layout) -> Bool { @shape.digest == other.shap
 // Finds a part by a path of fields, cases and items, such as "rows.3.cell.text". With no path, it's
 // the whole value.
 pub fn Layout.place(self, path: Str = "") -> Place fails NoSuchPart {
+  claim never panics
   claim if place.site_at(self, path) is some(site) {
     succeeds and identical(result.site, site)
   } else {

@@ -21,6 +21,7 @@ pub type Place {
 }
   claim @root == @site.root().shape.digest and identical(@layout, @site.layout())
   claim @at == @site.at() and @flag == @site.flag()
+  claim @at + @layout.shape.size <= 1 << 56 and @flag + @layout.shape.flag_count <= 1 << 56
   claim @is_case == @site.is_case()
   claim is_condition_for(@condition, @site)
 
@@ -54,6 +55,7 @@ internal fn find(root: Layout, path: Str) -> Place fails NoSuchPart {
 
 // The field or the case with this name, which may have dots in it.
 pub fn Place.part(self, name: Str) -> Place fails NoSuchPart {
+  claim never panics
   claim if succeeds {
     result.site is :inside(parent, i) and identical(parent, @site) and is_named(@layout, i, name)
   }
@@ -69,6 +71,7 @@ pub fn Place.part(self, name: Str) -> Place fails NoSuchPart {
 
 // An item of an array, counting from 0.
 pub fn Place.item(self, index: Int) -> Place fails NoSuchPart {
+  claim never panics
   claim succeeds == (@layout.shape.form is :array(_, count) and 0 <= index < count)
   claim if succeeds { identical(result.site, Site.inside(@site, index)) }
 

@@ -7,6 +7,7 @@ spec fn Shape.suits_its_form(self) -> Bool {
   @has_room_for_parts()
     and min(@size, 1) <= @flag_count <= @size
     and @is_copyable == @has_only_copyable_parts()
+    and (if @form is :choice(cases) { cases.list.size <= 1 << 32 })
     and @is_plain == @has_only_plain_parts()
     and if @form is :record(parts) | :choice(parts) { parts.is_indexed() }
 }
