@@ -18,6 +18,7 @@ internal const tag_size = 4
 pub type Layout { internal readonly shape: Frozen<Shape> }
   claim @shape.suits_its_form()
   claim plan.is_plan_for(@shape.steps, @shape.form)
+  claim plan.stay_within(@shape.steps, @shape.size, @shape.flag_count)
 
 internal data Shape {
   form: Form,
@@ -62,6 +63,7 @@ LayoutError is Shown {
 
 // Bytes that own nothing, such as a number.
 pub fn Layout.plain(size: Size) -> Layout {
+  claim never panics
   claim result.size() == size and result.is_copyable()
   claim result.shape.form is :plain
 
@@ -79,6 +81,7 @@ pub fn Layout.plain(size: Size) -> Layout {
 // A handle to something that has one owner, so that a copy needs its own. `kind` is yours to
 // choose, and is passed to the host along with the handle.
 pub fn Layout.buffer(kind: u32 = 0) -> Layout {
+  claim never panics
   claim result.is_copyable()
   claim result.shape.form is :resource(held) and held == Resource { ownership: :buffer, kind }
 
@@ -87,6 +90,7 @@ pub fn Layout.buffer(kind: u32 = 0) -> Layout {
 
 // A handle to something that's shared, and counts its references.
 pub fn Layout.counted(kind: u32 = 0) -> Layout {
+  claim never panics
   claim result.is_copyable()
   claim result.shape.form is :resource(held) and held == Resource { ownership: :counted, kind }
 
@@ -95,6 +99,7 @@ pub fn Layout.counted(kind: u32 = 0) -> Layout {
 
 // A handle that can be moved but not copied, such as an open file.
 pub fn Layout.uncopyable(kind: u32 = 0) -> Layout {
+  claim never panics
   claim not result.is_copyable()
   claim result.shape.form is :resource(held) and held == Resource { ownership: :uncopyable, kind }
 
@@ -103,6 +108,7 @@ pub fn Layout.uncopyable(kind: u32 = 0) -> Layout {
 
 // Named fields, one after another.
 pub fn Layout.record(fields: [(Str, Layout)]) -> Layout fails LayoutError {
+  claim never panics
   claim if succeeds {
     result.is_copyable() == fields.all(field => field.1.is_copyable())
   }
@@ -137,6 +143,7 @@ pub fn Layout.record(fields: [(Str, Layout)]) -> Layout fails LayoutError {
 // Tagged alternatives, of which at most one is active. For a case that holds nothing, use
 // `Layout.plain(0)`.
 pub fn Layout.choice(cases: [(Str, Layout)]) -> Layout fails LayoutError {
+  claim never panics
   claim if succeeds {
     result.is_copyable() == cases.all(case => case.1.is_copyable())
   }
@@ -186,6 +193,7 @@ pub fn Layout.choice(cases: [(Str, Layout)]) -> Layout fails LayoutError {
 
 // A fixed number of items, each of which is tracked by itself.
 pub fn Layout.array(item: Layout, count: Size) -> Layout fails LayoutError {
+  claim never panics
   claim if succeeds { result.is_copyable() == item.is_copyable() }
   claim if succeeds {
     result.shape.form is :array(held, n) and identical(held, item) and n == count
@@ -246,6 +254,7 @@ pub fn Layout.cleanup_plan(self) -> Text { listing.text(@shape.steps, :cleaning_
 fn Layout.of(take shape: Shape) -> Layout {
   proved require shape.suits_its_form()
   proved require plan.is_plan_for(shape.steps, shape.form)
+  proved require plan.stay_within(shape.steps, shape.size, shape.flag_count)
 
   Layout { shape: Frozen.of(shape) }
 }

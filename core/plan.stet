@@ -30,10 +30,19 @@ internal data Switch { digest: Digest, cases: List<Case> }
 internal data Case { name: Text, steps: List<Step> }
 
 internal fn record_steps(fields: [Part]) -> List<Step> {
+  proved require layout.are_packed(fields)
+  proved require every field in fields { can_start_at(field.layout, field.at, field.flag) }
+  claim never panics
   claim is_record_plan(result, fields)
+  claim stay_within(
+    result,
+    layout.bytes_before(fields, fields.size),
+    layout.flags_before(fields, fields.size),
+  )
 
   var steps = List<Step>()
   for i, field in fields {
+    invariant stay_within(steps, layout.bytes_before(fields, i), layout.flags_before(fields, i))
     invariant every step in steps { step.action.is_from(fields) }
     invariant if are_told_apart(fields) {
       every start: Start { start.run(steps) == start.run_first(i, fields) }
@@ -41,6 +50,12 @@ internal fn record_steps(fields: [Part]) -> List<Step> {
 
     more = steps_at(field.layout, field.at, field.flag)
     for j, step in more {
+      invariant stay_within(
+        steps,
+        field.at + field.layout.shape.size,
+        field.flag + field.layout.shape.flag_count,
+      )
+      invariant if j < more.size { stay_within(steps, more[j].at, more[j].flag) }
       invariant if are_told_apart(fields) {
         every start: Start {
           start.run(steps) == start.run_first(i, fields) + start.run(more[..j])
@@ -78,6 +93,7 @@ internal fn choice_steps(parts: [Part], digest: Digest) -> List<Step> {
 
 internal fn array_steps(item: Layout, count: Size) -> List<Step> {
   claim is_array_plan(result, item, count)
+  claim stay_within(result, count * item.shape.size, count * item.shape.flag_count)
 
   if count == 0 or item.shape.steps.is_empty() {
     prove every start: Start { start.run_items(item, count).size == 0 } by {
@@ -93,6 +109,8 @@ internal fn array_steps(item: Layout, count: Size) -> List<Step> {
 }
 
 fn step_over_items(item: Layout, count: Count) -> Step {
+  proved require not item.shape.steps.is_empty()
+  claim result.ends_before(count * item.shape.size, count * item.shape.flag_count)
   claim every start: Start { start.run([result]) == start.run_items(item, count) } by {
     items_make_one_run(item, count, result.stride, result.flag_stride, start)
   }
@@ -113,7 +131,11 @@ fn step_over_items(item: Layout, count: Count) -> Step {
 
 // The steps for a part that starts at this byte and this flag of its parent.
 fn steps_at(part: Layout, at: Size, flag: Size) -> List<Step> {
-  claim every step in result { step.action.is_for(part) }
+  claim every step in result {
+    step.action.is_for(part) and step.at >= at and step.flag >= flag
+  }
+
+  claim stay_within(result, at + part.shape.size, flag + part.shape.flag_count)
   claim every start: Start {
     start.run(result) == start.after(at, flag).run(part.shape.steps)
   } by {
@@ -128,6 +150,14 @@ fn steps_at(part: Layout, at: Size, flag: Size) -> List<Step> {
 
 // Lengthens the last step instead, if the two make one evenly spaced run.
 fn add_step(edit steps: List<Step>, take step: Step) {
+  proved require stay_within(steps, step.at, step.flag), step.ends_before(1 << 56, 1 << 56)
+  claim never panics
+  claim every end: Int {
+    every end_flag: Int {
+      if step.ends_before(end, end_flag) { stay_within(steps, end, end_flag) }
+    }
+  }
+
   claim every i, kept in steps {
     identical(kept.action, if i < (old steps).size { (old steps)[i].action } else { step.action })
   }

@@ -168,3 +168,20 @@ spec fn is_array_plan(steps: [Step], item: Layout, count: Int) -> Bool {
   opaque
   every start: Start { start.run(steps) == start.run_items(item, count) }
 }
+
+// The steps are in order, and all come before this byte and this flag. That's why no sum overflows
+// as a plan is derived.
+internal spec fn stay_within(steps: [Step], end: Int, end_flag: Int) -> Bool {
+  (every step in steps { step.ends_before(end, end_flag) })
+    and every i in 1..steps.size { steps[i - 1].ends_before(steps[i].at, steps[i].flag) }
+}
+
+spec fn Step.ends_before(self, at: Int, flag: Int) -> Bool {
+  (@count == 1 or @stride > 0)
+    and @at + (@count - 1) * @stride < at
+    and @flag + (@count - 1) * @flag_stride < flag
+}
+
+spec fn can_start_at(part: Layout, at: Int, flag: Int) -> Bool {
+  at + part.shape.size <= 1 << 56 and flag + part.shape.flag_count <= 1 << 56
+}

@@ -63,16 +63,16 @@ internal spec fn Shape.part_flag(self, i: Int) -> Int {
   }
 }
 
-spec fn bytes_before(fields: [Part], i: Int) -> Int {
+internal spec fn bytes_before(fields: [Part], i: Int) -> Int {
   if 0 < i <= fields.size { fields[i - 1].at + fields[i - 1].layout.shape.size } else { 0 }
 }
 
-spec fn flags_before(fields: [Part], i: Int) -> Int {
+internal spec fn flags_before(fields: [Part], i: Int) -> Int {
   if 0 < i <= fields.size { fields[i - 1].flag + fields[i - 1].layout.shape.flag_count } else { 0 }
 }
 
 // Each field starts where the one before it ends.
-spec fn are_packed(fields: [Part]) -> Bool {
+internal spec fn are_packed(fields: [Part]) -> Bool {
   every i, field in fields {
     field.at == bytes_before(fields, i) and field.flag == flags_before(fields, i)
   }
