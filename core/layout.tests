@@ -110,3 +110,12 @@ test "a digest covers the name and the layout of every part" {
 
   expect have_distinct_digests(all)
 }
+
+test "a name can't pass for the end of one part and the start of the next" {
+  // A search found this size, whose digest is valid UTF-8 and so can be put in a name.
+  first = Layout.plain(27_985_368)
+  digest = first.shape.digest.utf8() else panic("digests have changed, so search for another size")
+  one = Layout.record([("a", first), ("b{digest}c", Layout.buffer())])
+  other = Layout.record([("a{digest}b", first), ("c", Layout.buffer())])
+  expect not one.is_same(other)
+}
