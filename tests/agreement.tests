@@ -5,7 +5,7 @@ import random { Rng }
 import ./model { Cell, Kind, Model, Trail }
 
 // Few kinds and repeated parts make it likely that steps merge.
-fn random_kind(edit rng: Rng, depth: Int, may_be_uncopyable: Bool) -> Kind {
+pub fn random_kind(edit rng: Rng, depth: Int, may_be_uncopyable: Bool) -> Kind {
   if depth == 0 or rng.below(5) == 0 {
     return match rng.below(8) {
       0..=1 => :plain(rng.below(3) * 4)
@@ -29,7 +29,7 @@ fn random_kind(edit rng: Rng, depth: Int, may_be_uncopyable: Bool) -> Kind {
   if form == 1 { :choice(parts) } else { :record(parts) }
 }
 
-fn layout_of(kind: Kind) -> Layout {
+pub fn layout_of(kind: Kind) -> Layout {
   parts = kind.parts()
   names = List.filled_by(parts.size, i => "{i}")
   named = List.filled_by(parts.size, i => (names[i][..], layout_of(parts[i])))

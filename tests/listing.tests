@@ -1,0 +1,101 @@
+// Reads a listing as a person would, and compares what it says with a random layout's description.
+
+import cleanup_plans { Ownership }
+import random
+import ./agreement { layout_of, random_kind }
+import ./model { Kind }
+
+// A call to the host, and the byte and the name of each tag that it depends on.
+data Call { tags: List<(Int, Text)>, at: Int, operation: Text }
+
+table operation_for(ownership: Ownership, is_copy: Bool) -> Str {
+  :buffer     | true  => "clone_buffer"
+  :buffer     | false => "free_buffer"
+  :counted    | true  => "retain"
+  :counted    | false => "release"
+  :uncopyable | _     => "destroy"
+}
+
+fn described(kind: Kind, is_copy: Bool, tags: List<(Int, Text)>, start: Int) -> List<Call> {
+  if kind is :resource(ownership, number) {
+    return [
+      Call { tags, at: start, operation: "{operation_for(ownership, is_copy)} kind {number}" },
+    ]
+  }
+
+  var calls = List<Call>(), at = start
+  for i, part in kind.parts() {
+    if kind is :choice(_) {
+      calls += described(part, is_copy, tags + [(start, "{i}")], start + 4)
+    } else {
+      calls += described(part, is_copy, tags, at)
+      at += part.size()
+    }
+  }
+
+  calls
+}
+
+// One step, such as "if text, at 4, 2 times, every 8: run plan 3".
+data Line { case: Text? = none, at: Int = 0, count: Int = 1, stride: Int = 0, action: Text }
+
+fn number_in(word: Str) -> Int { word.to_int() else panic("a listing has a bad number") }
+
+fn parse_line(text: Str) -> Line {
+  (clauses, action) = text.cut_text(": ")
+  var line = Line { action: action else panic("a step has no action") }
+  for clause in clauses.split(',') {
+    match clause.words().list()[..] {
+      ["if", name] => line.case = name
+      ["at", at] => line.at = number_in(at)
+      [count, "times"] => line.count = number_in(count)
+      ["every", stride] => line.stride = number_in(stride)
+      else => panic("a step has an unknown clause")
+    }
+  }
+
+  line
+}
+
+// The layout's own plan comes first, and then the others by their numbers.
+fn parse_plans(listing: Str) -> List<List<Line>> {
+  var plans: List<List<Line>> = [[]]
+  for text in listing.lines() {
+    if text == "plan {plans.size}:" {
+      plans.push([])
+    } else {
+      plans[plans.size - 1].push(parse_line(text))
+    }
+  }
+
+  plans
+}
+
+fn listed(plans: [List<Line>], number: Int, outer: List<(Int, Text)>, start: Int) -> List<Call> {
+  var calls = List<Call>()
+  for line in plans[number] {
+    tags = if line.case is some(name) { outer + [(start, name)] } else { outer }
+    for i in 0..line.count {
+      at = start + line.at + i * line.stride
+      match line.action.words().list()[..] {
+        ["run", "plan", inner] | ["switch", "to", "plan", inner] =>
+          calls += listed(plans, number_in(inner), tags, at)
+        else => calls.push(Call { tags, at, operation: line.action })
+      }
+    }
+  }
+
+  calls
+}
+
+test "a listing leads to just the resources that were described" (seed: u64) {
+  var rng = random.new(seed)
+  kind = random_kind(edit rng, 4, may_be_uncopyable: rng.below(4) == 0)
+  layout = layout_of(kind)
+  expect listed(parse_plans(layout.cleanup_plan()), 0, [], 0) == described(kind, false, [], 0)
+
+  if layout.is_copyable() {
+    steps = try layout.copy_plan()?.strip_prefix("copy {kind.size()} bytes\n")
+    expect listed(parse_plans(steps), 0, [], 0) == described(kind, true, [], 0)
+  }
+}
