@@ -1,7 +1,7 @@
-import cleanup_plans { Exhausted, FakeHost, Layout, Value }
+import cleanup_plans { Exhausted, FakeHost, Host, Layout, Refusal, Value }
 import ./samples { at, fill_letter, letter, with_letter }
 
-fn clone_and_clean_up(value: Value, edit host: FakeHost) {
+fn clone_and_clean_up<H: Host>(value: Value, edit host: H) {
   value.clone(edit host).clean_up(edit host)
 }
 
@@ -111,4 +111,28 @@ test "a clone outlives the scoped value that it came from" {
   expect fake.live.size == 4
   twin.clean_up(edit fake)
   expect fake.live.is_empty()
+}
+
+// A host that holds values of its own may pass on a Refusal that it got from one of them.
+type RefusingHost { count: Int }
+
+RefusingHost is Host {
+  fn clone_buffer(edit self, _kind: u32, _handle: u64) -> u64 fails Refusal { fail :not_whole }
+  fn free_buffer(edit self, _kind: u32, _handle: u64) {}
+  fn retain(edit self, _kind: u32, _handle: u64) fails nothing { @count += 1 }
+  fn release(edit self, _kind: u32, _handle: u64) { @count -= 1 }
+  fn destroy(edit self, _kind: u32, _handle: u64) { panic("nothing is uncopyable") }
+}
+
+test "a host's own Refusal is passed on like any other failure, and the copy is undone" {
+  layout = Layout.record([("owner", Layout.counted()), ("box", Layout.buffer())])
+  var refusing = RefusingHost { count: 1 }
+  Value.scoped(layout, edit refusing, (edit value, edit host) => {
+    value.put_handle(layout.place("owner"), 1)
+    value.put_handle(layout.place("box"), 2)
+    expect clone_and_clean_up(value, edit host) fails :not_whole
+    expect host.count == 1 and value.status(layout.place()) == :whole
+  })
+
+  expect refusing.count == 0
 }
