@@ -90,7 +90,11 @@ fn listed(plans: [List<Line>], number: Int, outer: List<(Int, Text)>, start: Int
 
 test "a listing leads to just the resources that were described" (seed: u64) {
   var rng = random.new(seed)
-  kind = random_kind(edit rng, 4, may_be_uncopyable: rng.below(4) == 0)
+  outer = random_kind(edit rng, 4, may_be_uncopyable: rng.below(4) == 0)
+  middle = random_kind(edit rng, 3, may_be_uncopyable: false)
+
+  // The record's listing comes back to a nested plan after it has numbered others.
+  kind = each(outer, Kind.record([outer, middle, outer]))
   layout = layout_of(kind)
   expect listed(parse_plans(layout.cleanup_plan()), 0, [], 0) == described(kind, false, [], 0)
 
