@@ -4,6 +4,8 @@
 - **Who keeps a value's bytes?** The spec doesn't say. Here the package does, beside the record of what's initialized, so that nothing can change one without the other. Plans can't be run on the host's own memory, and layouts are packed, with no C alignment.
 - **Is a type copyable if its uncopyable field is in an inactive case, or in an array of no items?** It's taken to contain that field, so it isn't. A copyable part of it can still be copied.
 - **Does "moved away" have to be told from "never initialized"?** Here both are just empty.
+- **Should a host's failure be wrapped?** Here a copy passes it on as it is. So if a host fails with a `Refusal`, as one that clones values of its own easily could, the copy is undone but looks as if it had been refused. Wrapping would tell the two apart, and change every caller's `catch`.
+- **May a name be empty, or have a dot in it?** Here it may, and only `part` finds it. `place("a.b")` is always the b in a, even if a field is named "a.b", and `place("")` is the whole value. The alternative is to refuse such names.
 
 ## Rules that must always hold
 1. Every resource that I give to a value is released exactly once, unless I take it back.
@@ -20,7 +22,10 @@
 - Nothing but `write` overwrites. To assign to a place or to change its case, `clear` it first.
 - A move empties its source, even if that's plain.
 - Moving everything out of a case leaves the case selected, so its choice is partial until it's refilled or cleared.
-- A part with no bytes is always whole, and can always be stored to, as long as it's active.
+- A part with no bytes is always whole, and is never occupied, as long as it's active.
+- An array of no items still has its item's type, so `write` and `read` refuse one whose item isn't plain, and any record around it.
+- An item's number in a path may have a sign or leading zeros.
+- A listing writes the control characters and backslashes in a name as `\xHH`.
 - Clearing an empty place does nothing. Clearing one in an inactive case is refused.
 - A handle that `put_handle` refuses is still the caller's. The package can't tell if one handle is given to it twice.
 - A layout can have at most 2^56 bytes, and a choice 2^32 cases. Nesting has no limit.

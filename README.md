@@ -47,9 +47,9 @@ That prints `2 references, and the pair is partial`, and then `1 reference`. dem
 | `record(fields)`, `array(item, count)` | Its parts', with no padding | Each part's | Each initialized part's |
 | `choice(cases)` | 4, and its largest case's | The active case's | The active case's |
 
-A resource is a u64 handle, and `kind` is a number of yours that's passed to the host with it. `copy_plan()`, `move_plan()` and `cleanup_plan()` list a layout's steps. If a description comes from untrusted input, look at its `size()` before you make a value of it.
+A resource is a u64 handle, and `kind` is a number of yours that's passed to the host with it. `copy_plan()`, `move_plan()` and `cleanup_plan()` list a layout's steps. If a description comes from untrusted input, look at its `size()` before you make a value of it, since running out of memory stops the program.
 
-`layout.place("rows.3.note.text")` finds a part by its fields, items and cases, and `place.part(name)` and `place.item(index)` go further in. Find a place once, and keep it.
+`layout.place("rows.3.note.text")` finds a part by its fields, items and cases, and `place.part(name)` and `place.item(index)` go further in. A path is split at every dot, so use `part` for a name that may be empty or have a dot in it. Find a place once, and keep it.
 
 ## Values
 | Call | What it does |
@@ -63,25 +63,26 @@ A resource is a u64 handle, and `kind` is a number of yours that's passed to the
 | `clear(place, host)` | Releases what a place still owns, and leaves it empty. |
 | `status(place)` | Says if it's `whole`, `partial`, `empty` or `inactive`. |
 
-A misuse, such as a second move of one field, fails with a `Refusal`. For your own tests, the package has a `FakeHost` that panics at a double release.
+A misuse, such as a second move of one field, fails with a `Refusal`. Give your host's failures a type of their own, or you can't tell them from those. For your own tests, the package has a `FakeHost` that panics at a double release.
 
 ## What's proved, and what's only tested
 These are proved, for every layout and every host:
 - **Each resource is released exactly once.** A value owns what's in its initialized, active fields. Each call changes that by just what it puts, takes, moves, copies or clears. `clear` and `clean_up` release just what's owned, in order, with the right operation, kind and handle, so a moved or inactive field is never released. core/lifetime.stet adds these up for any series of calls on two values, misuses and failed copies included.
-- **A copy that fails** has released just what it acquired. Its source is unchanged, and its target is still empty.
+- **A copy that fails** has cloned or retained only the first few of its source's resources, and after that has released just what it acquired. Its source is unchanged, and its target is still empty.
 - **A copy that succeeds** has cloned or retained each of its source's resources once, and owns what the host gave it. Its other bytes are the source's.
-- A record, a choice or an array is copyable just when all of its parts are, and every copy of an uncopyable layout is refused.
-- A call is refused just when it's a misuse, and then it changes no value and no host.
+- A record, a choice or an array is copyable just when all the layouts in it are, and every copy of an uncopyable layout is refused.
+- A call is refused just when it's a misuse, and then it changes no value and no host. If it's your host that fails with a `Refusal`, that counts as a copy that fails.
 - A call stores, moves or returns exactly the bytes or the handle that it should, and changes nothing outside the places that it names. For `select`, that's the case's choice.
 - A part is `whole` just when all of its active fields and tags are initialized.
-- A layout has the parts that were described, and its fields and items don't overlap. A description is refused only if it repeats a name or is too large. `part` and `item` find just the part that's named.
+- A layout has the parts that were described, and its fields and items don't overlap. A description is refused only if it repeats a name or is too large. `place`, `part` and `item` find just the part that's named, and fail only if there's none.
+- Describing a layout, deriving its plan and finding a part never panic, as long as memory lasts.
 
 The proofs stop here:
 - **Digests.** Layouts are compared by SHA-256. The claims about resources, moves, copies and being whole suppose that no two different layouts which get compared have the same digest. That a digest covers all of a description is only tested.
 - **Your host.** The claims say what it's asked to do. It has to do that, and acquire nothing in an operation that fails. Giving a value one handle twice counts as two resources.
-- **Panics.** The claims are about calls that return or fail. Indexes and sums are checked at run time, and it's only tested that no call panics or loops forever. If your host panics, the values in use are lost without a cleanup.
+- **Panics.** The other claims are about calls that return or fail. In a value's calls and in listings, indexes and sums are checked at run time, and it's only tested that none panics. It's also only tested that no call loops forever. If your host panics, the values in use are lost without a cleanup.
 
-These are only tested too: following a dotted path, which `Refusal` a misuse gets, that a failed copy's releases come after its last clone or retain, `Value.scoped`, that plans are compact, and their listings. The compiler rejects a program that drops or duplicates a value, and test/misuse.sh tests that it does.
+These are only tested too: which `Refusal` a misuse gets, `Value.scoped`, `FakeHost`, that plans are compact, and their listings. The compiler rejects a program that drops or duplicates a value, and test/misuse.sh tests that it does.
 
 The tests also compare each host call and each part with a plain model (tests/model.tests), on random layouts, calls and failures. test/large.stet runs a million rows, 100,000 fields and 20,000 levels of nesting.
 
@@ -93,7 +94,7 @@ These are from bench/main.stet, whose host only counts. Its row has 68 bytes and
 | Work | About |
 |-|-|
 | Move a row | 11 ns |
-| Copy a row and clean it up | 40 ns |
+| Copy a row and clean it up | 50 ns |
 | Clone an array of a million rows and clean it up | 65 ms |
 | The same for a million counted handles | 4 ms |
 
