@@ -45,6 +45,7 @@ internal fn Flags.are_all(self, start: Size, end: Size, value: Bool) -> Bool {
   wanted = if value { ones } else { 0 }
   proof if every flag in start..end { @is_set(flag) == value } {
     if first != last {
+      // The last word matches as far as `end`, and those in between match in full.
       word_is_uniform(self, last, 0, (end - 1) & 63, value)
       prove every i in first + 1..last { @words[i] == wanted } by {
         word_is_uniform(self, i, 0, 63, value)
@@ -99,8 +100,6 @@ proof fn word_is_uniform(flags: Flags, index: Int, low: Int, high: Int, value: B
   claim (flags.words[index] ^ if value { ones } else { 0 }) & (ones <<% low) & (ones >> (63 - high))
     == 0
   decreases high - low
-
-  prove has_bit(flags.words[index], high) == value
 
   if low < high { word_is_uniform(flags, index, low, high - 1, value) }
 }

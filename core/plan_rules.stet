@@ -46,7 +46,6 @@ internal proof fn plan_is_right(layout: Layout, memory: Memory, at: Int, flag: I
 
   start = Start { memory, at, flag }
   steps = layout.shape.steps
-  if layout.shape.form is :resource(resource) { run_of_one(:own(resource), 0, 0, start) }
 
   if layout.shape.form is :record(fields) {
     prove every field in fields.list {

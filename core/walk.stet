@@ -101,6 +101,7 @@ internal inline fn Walk.next(edit self, bytes: [u8], flags: read Flags?) -> Stre
     == if result is some(stretch) { stretch.slots_from(0, memory) + @remaining(memory) } else { [] }
 
   loop {
+    // Leaving a finished plan skips no resource.
     invariant @remaining(memory) == (old self).remaining(memory)
 
     if @frame.steps.is_empty() {

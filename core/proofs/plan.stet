@@ -136,6 +136,8 @@ proof fn last_step_grows(before: [Step], step: Step, after: [Step], start: Start
     both.flag_stride,
     start.after(both.at, both.flag),
   )
+
+  // Each of the two can be read with the merged step's strides.
   step_advances(first, both.stride, both.flag_stride, start)
   step_advances(step, both.stride, both.flag_stride, start)
 }

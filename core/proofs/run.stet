@@ -56,8 +56,6 @@ proof fn copy_goes_on(
   )
 
   claim has_copied(done + [slot], source, target, before, now)
-
-  unfold has_copied(done + [slot], source, target, before, now)
 }
 
 proof fn copy_ends(layout: Layout, source: [u8], target: [u8], before: History?, now: History?) {
