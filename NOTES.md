@@ -1,11 +1,7 @@
 # Notes
 
 ## Open questions
-- **Who keeps a value's bytes?** The spec doesn't say. Here the package does, beside the record of what's initialized, so that nothing can change one without the other. Plans can't be run on the host's own memory, and layouts are packed, with no C alignment.
-- **Is a type copyable if its uncopyable field is in an inactive case, or in an array of no items?** It's taken to contain that field, so it isn't. A copyable part of it can still be copied.
-- **Does "moved away" have to be told from "never initialized"?** Here both are just empty.
-- **Should a host's failure be wrapped?** Here a copy passes it on as it is. So if a host fails with a `Refusal`, as one that clones values of its own easily could, the copy is undone but looks as if it had been refused. Wrapping would tell the two apart, and change every caller's `catch`.
-- **May a name be empty, or have a dot in it?** Here it may, and only `part` finds it. `place("a.b")` is always the b in a, even if a field is named "a.b", and `place("")` is the whole value. The alternative is to refuse such names.
+None.
 
 ## Rules that must always hold
 1. Every resource that I give to a value is released exactly once, unless I take it back.
@@ -14,13 +10,24 @@
 4. A copy that fails midway leaves the source and all reference counts exactly as they were, and frees only the buffers that it made.
 5. A copy that succeeds has the same contents as its source, with its own buffers and one more reference for each handle.
 6. A call that's refused changes nothing, and asks nothing of my host.
+7. An assignment that fails leaves its target, its source, every selected case and all reference counts exactly as they were, and frees only the buffers that it made.
+8. An assignment that succeeds releases exactly what it replaced, once each, and only after it has acquired everything.
+9. A swap acquires and releases nothing, and swapping twice restores both places.
 
 ## Other rules
+- The package keeps a value's bytes, packed, with no C alignment. Plans can't be run on the host's own memory.
+- A type is uncopyable even if its uncopyable field is in an inactive case, or in an array of no items. A copyable part of it can still be copied, or be assigned a copy.
+- Moved away and never initialized are one state, which is empty.
+- A host's failure is passed on unwrapped, even if it's a `Refusal`.
+- `place("a.b")` is always the b in a, even if a field is named "a.b", and `place("")` is the whole value.
 - A copy or a cleanup reaches resources in the order that they were described, and a failed copy releases them in that order too.
 - A copy transfers all of a part's bytes in one piece, including those that only an inactive case would use.
 - Layouts that were described in the same way, names and kinds included, are interchangeable. They're compared by SHA-256.
-- Nothing but `write` overwrites. To assign to a place or to change its case, `clear` it first.
-- A move empties its source, even if that's plain.
+- Only `write`, an assignment and a swap overwrite. A plain copy or move, `put_handle` and `select` need an empty place.
+- An assignment may select a case of an empty choice too, and then releases nothing.
+- An assignment with several faults is refused for the first of these, as a copy is: an uncopyable source, different layouts, its source's place, its target's place. A swap checks the layouts, then its second place as if that were a move's source, and then its first.
+- A move empties its source, even if that's plain, unless it assigns a place to itself.
+- Swapping a case swaps what's in it, and leaves it selected. To swap which case is selected, swap the choices.
 - Moving everything out of a case leaves the case selected, so its choice is partial until it's refilled or cleared.
 - A part with no bytes is always whole, and is never occupied, as long as it's active.
 - An array of no items still has its item's type, so `write` and `read` refuse one whose item isn't plain, and any record around it.
