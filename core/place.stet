@@ -25,9 +25,10 @@ pub type Place {
   claim @is_case == @site.is_case()
   claim is_condition_for(@condition, @site)
 
-// The choice that starts at this byte and has these flags must have this tag, and any case
-// around it must be active too. Places share these, so finding a part allocates only for a case.
+// The choice that has this layout, first byte and flags must have this tag, and any case around it
+// must be active too. Places share these, so finding a part allocates only for a case.
 internal data Condition {
+  layout: Layout,
   at: Size,
   flag: Size,
   end_flag: Size,
@@ -116,6 +117,7 @@ fn Place.enter_part(edit self, part: Part, position: Size, is_case: Bool) {
 
   if is_case {
     @condition = Frozen.of(Condition {
+      layout: @layout,
       at: @at,
       flag: @flag,
       end_flag: @end_flag(),

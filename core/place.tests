@@ -14,8 +14,9 @@ test "a path goes through fields, items and cases" {
   text = sample().place("cells.2.pair.text")
   expect text.layout.is_same(Layout.buffer())
   expect text.at == 1 + 2 * 14 + 4 + 2 and text.flag == 1 + 2 * 3 + 1 + 1
+  cell = sample().place("cells.2").layout
   expect text.condition
-    == Frozen.of(Condition { at: 29, flag: 7, end_flag: 10, tag: 1, outer: none })
+    == Frozen.of(Condition { layout: cell, at: 29, flag: 7, end_flag: 10, tag: 1, outer: none })
   expect not text.is_case and sample().place("cells.2.pair").is_case
 }
 

@@ -181,6 +181,23 @@ fn World.copy_part(edit self, target: Site, source: Site) {
   if ending != :done { expect @host.live == before }
 }
 
+fn World.assign_copy(edit self, target: Site, source: Site) {
+  (to, from) = (target.trail[0], source.trail[0])
+  before = copy @host.live
+  ending = outcome(() => if to == from {
+    @values[to].assign_copy_within(target.place, source.place, edit @host)
+  } else {
+    @values.edit_two(
+      to,
+      from,
+      (receiver, giver) => receiver.assign_copy_from(target.place, giver, source.place, edit @host),
+    )
+  })
+
+  expect ending == outcome(() => @model.assign_copy(target.trail, source.trail, edit @model_host))
+  if ending != :done { expect @host.live == before }
+}
+
 // Replaces the second value with a clone of the first.
 fn World.clone(edit self, second: Site) {
   @clear(second)
@@ -262,6 +279,27 @@ fn World.take_turn(edit self, sites: [Site], edit rng: Rng) {
   }
 }
 
+// Makes a call whose target may be in use. That's often a case, and its source is often in the same
+// choice.
+fn World.take_overwriting_turn(edit self, sites: [Site], edit rng: Rng) {
+  var target = pick(sites, edit rng), scope: Trail = []
+  choices = sites.filter(site => site.kind is :choice(cases) and not cases.is_empty())
+  if rng.below(2) == 0 and rng.choice(choices) is some(choice) {
+    @fill(choice, edit rng)
+    target = choice.part(rng.below(choice.kind.parts().size))
+    if rng.below(2) == 0 { scope = choice.trail }
+  }
+
+  alike = sites.filter(site => site.kind == target.kind and site.trail.starts_with(scope))
+  active = alike.filter(site => @model.status(site.trail) != :inactive)
+  likely = if active.is_empty() or rng.below(10) == 0 { alike } else { active }
+  source = pick(if rng.below(20) == 0 { sites } else { likely[..] }, edit rng)
+  if rng.below(2) == 0 { @fill(target, edit rng) }
+  if rng.below(4) > 0 { @fill(source, edit rng) }
+
+  @assign_copy(target, source)
+}
+
 fn run_world(seed: u64) {
   var rng = random.new(seed)
   item = random_kind(edit rng, 3, may_be_uncopyable: rng.below(4) == 0)
@@ -283,6 +321,8 @@ fn run_world(seed: u64) {
 
   for _ in 0..20 {
     world.take_turn(sites, edit rng) catch problem { panic("a turn failed: {problem}") }
+    world.check(sites) catch problem { panic("a check failed: {problem}") }
+    world.take_overwriting_turn(sites, edit rng) catch problem { panic("a turn failed: {problem}") }
     world.check(sites) catch problem { panic("a check failed: {problem}") }
   }
 

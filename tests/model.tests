@@ -132,6 +132,40 @@ pub fn Model.copy_part(edit self, target: Trail, source: Trail, edit host: FakeH
   }
 }
 
+pub fn Model.assign_copy(edit self, target: Trail, source: Trail, edit host: FakeHost) {
+  if @root.at(source).has_uncopyable() { fail Refusal.uncopyable }
+  replaced = @replaced_by(target, source)
+  if target == source { return }
+
+  var spare = Model { root: @root.at(source) }
+  for key in @inside(source) {
+    spare.cells[copy key[source.size..]] = acquire(@cells[key], edit host) catch problem {
+      spare.clear([], edit host)
+      fail problem
+    }
+  }
+
+  @clear(replaced, edit host)
+  if replaced != target { @select(target) }
+  @put_in(target, spare)
+}
+
+// The part whose contents an assignment replaces, unless it's refused.
+fn Model.replaced_by(self, target: Trail, source: Trail) -> Trail fails Refusal {
+  if @root.at(target) != @root.at(source) { fail :wrong_layout }
+  if not @is_active(source) { fail :inactive }
+  if not @is_whole(source) { fail :not_whole }
+  if @is_active(target) { return target }
+
+  parent = copy target[..target.size - 1]
+  if not @is_active(parent) { fail :inactive }
+  parent
+}
+
+fn Model.put_in(edit self, trail: Trail, part: Model) {
+  for key, cell in part.cells { @cells[trail + key] = cell }
+}
+
 fn Model.check_transfer(self, target: Trail, source: Trail) fails Refusal {
   if @root.at(target) != @root.at(source) { fail :wrong_layout }
   if not @is_active(source) { fail :inactive }

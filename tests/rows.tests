@@ -1,0 +1,84 @@
+// The value that the tests of assignments and swaps share.
+
+import cleanup_plans { Exhausted, FakeHost, FakeResource, Layout, Ownership, Place, Refusal, Value }
+
+pub fn variables() -> Layout {
+  (name, file) = (Layout.buffer(), Layout.uncopyable())
+  row = Layout.record([("id", Layout.plain(4)), ("name", name), ("owner", Layout.counted())])
+  either = Layout.choice([("left", row), ("right", name), ("other", row)])
+  stream = Layout.choice([("closed", Layout.plain(0)), ("open", file), ("pending", either)])
+  Layout.record([
+    ("x", row),
+    ("y", row),
+    ("e", either),
+    ("p", file),
+    ("q", file),
+    ("unit", Layout.plain(0)),
+    ("stream", stream),
+  ])
+}
+
+pub fn at(path: Str = "") -> Place { variables().place(path) }
+
+pub fn give(edit value: Value, path: Str, ownership: Ownership, handle: u64, edit host: FakeHost) {
+  host.live[handle] = FakeResource { ownership, kind: 0, count: 1 }
+  value.put_handle(at(path), handle)
+}
+
+// A whole row's id, name and owner.
+pub fn row_at(value: Value, path: Str) -> (u32, u64, u64) {
+  expect value.status(at(path)) == :whole
+  id = value.read(at("{path}.id")).load_le32(0)
+  (id, value.handle(at("{path}.name")), value.handle(at("{path}.owner")))
+}
+
+// What the host was asked since the last time that this was called.
+pub fn new_calls(edit host: FakeHost) -> Text { replace(edit host.calls, []).join(", ") }
+
+// Lends `body` two values. In the first, x is (1, 10, 20), y is (2, 11, 21), e is left (3, 12, 22),
+// p is 30, q is 31 and stream is empty. The second is empty. Clones get handles from 100 on.
+// After the cleanup, only the handles in `taken` may be live.
+pub fn with_rows<E>(taken: [u64], body: fn(edit Value, edit Value, edit FakeHost) fails E) {
+  var fake = FakeHost { next_handle: 100 }
+  Value.scoped(variables(), edit fake, (edit value, edit outer_host) => {
+    value.select(at("e.left"))
+    for i, row in ["x", "y", "e.left"] {
+      value.write(at("{row}.id"), u32(1 + i).le_bytes())
+      give(edit value, "{row}.name", :buffer, u64(10 + i), edit outer_host)
+      give(edit value, "{row}.owner", :counted, u64(20 + i), edit outer_host)
+    }
+
+    give(edit value, "p", :uncopyable, 30, edit outer_host)
+    give(edit value, "q", :uncopyable, 31, edit outer_host)
+    Value.scoped(variables(), edit outer_host, (edit other, edit host) => {
+      body(edit value, edit other, edit host)
+    })
+  })
+
+  expect fake.live.keys() == taken
+}
+
+// A target in either value, a source in the first, and why no call accepts the two.
+pub fn misuses() -> List<(Place, Place, Refusal)> {
+  foreign_case = at("e").layout.place("left")
+  foreign_row = at("x").layout.place()
+  [
+    (at("x.name"), at("y.owner"), :wrong_layout),
+    (at("e"), at("e.left"), :wrong_layout),
+    (foreign_row, at("e.right"), :wrong_layout),
+    (foreign_case, at("y"), :foreign_place),
+    (foreign_row, at("x"), :foreign_place),
+    (foreign_row, foreign_row, :foreign_place),
+    (at("stream.pending.left"), foreign_row, :foreign_place),
+    (foreign_row, at("e.other"), :inactive),
+    (at("e.other.name"), at("y.name"), :inactive),
+    (at("stream.pending.left"), at("y"), :inactive),
+    (at("x"), at("e.other"), :inactive),
+    (at("e.other"), at("e.other"), :inactive),
+  ]
+}
+
+pub fn refusal_of(call: fn() fails Refusal | Exhausted) -> Refusal? {
+  call() catch Refusal(refusal) { return refusal }
+  none
+}
