@@ -29,6 +29,32 @@ pub fn Value.assign_copy_within<H: Host>(edit self, target: Place, part: Place, 
   @overwrite(target, contents, edit host)
 }
 
+// Releases what the target still owns, moves a whole part of `source` there, and leaves that part
+// empty.
+pub fn Value.assign_move_from<H: Host>(
+  edit self,
+  target: Place,
+  edit source: Value,
+  part: Place,
+  edit host: H,
+) fails Refusal {
+  check_assignment(self, target, source, part)
+  source.mark(part, false)
+  @overwrite(target, source.bytes[part.at..part.end()], edit host)
+}
+
+// Like `assign_move_from`, between two places of one value. The part may be in the case that the
+// target replaces, and then only the rest of that is released. If it's the target itself, nothing
+// happens.
+pub fn Value.assign_move_within<H: Host>(edit self, target: Place, part: Place, edit host: H)
+    fails Refusal {
+  check_assignment(self, target, self, part)
+  if @is_already_there(target, part) { return }
+  contents = copy @bytes[part.at..part.end()]
+  @mark(part, false)
+  @overwrite(target, contents, edit host)
+}
+
 fn check_assignment(receiver: Value, target: Place, source: Value, part: Place) fails Refusal {
   if not target.layout.is_same(part.layout) { fail :wrong_layout }
   source.check_whole(part)

@@ -198,6 +198,19 @@ fn World.assign_copy(edit self, target: Site, source: Site) {
   if ending != :done { expect @host.live == before }
 }
 
+fn World.assign_move(edit self, target: Site, source: Site) {
+  (to, from) = (target.trail[0], source.trail[0])
+  ending = outcome(() => if to == from {
+    @values[to].assign_move_within(target.place, source.place, edit @host)
+  } else {
+    @values.edit_two(to, from, (receiver, giver) => {
+      receiver.assign_move_from(target.place, edit giver, source.place, edit @host)
+    })
+  })
+
+  expect ending == outcome(() => @model.assign_move(target.trail, source.trail, edit @model_host))
+}
+
 // Replaces the second value with a clone of the first.
 fn World.clone(edit self, second: Site) {
   @clear(second)
@@ -297,7 +310,7 @@ fn World.take_overwriting_turn(edit self, sites: [Site], edit rng: Rng) {
   if rng.below(2) == 0 { @fill(target, edit rng) }
   if rng.below(4) > 0 { @fill(source, edit rng) }
 
-  @assign_copy(target, source)
+  if rng.below(2) == 0 { @assign_copy(target, source) } else { @assign_move(target, source) }
 }
 
 fn run_world(seed: u64) {

@@ -150,6 +150,16 @@ pub fn Model.assign_copy(edit self, target: Trail, source: Trail, edit host: Fak
   @put_in(target, spare)
 }
 
+pub fn Model.assign_move(edit self, target: Trail, source: Trail, edit host: FakeHost) {
+  replaced = @replaced_by(target, source)
+  if target == source { return }
+
+  spare = @take_out(source)
+  @clear(replaced, edit host)
+  if replaced != target { @select(target) }
+  @put_in(target, spare)
+}
+
 // The part whose contents an assignment replaces, unless it's refused.
 fn Model.replaced_by(self, target: Trail, source: Trail) -> Trail fails Refusal {
   if @root.at(target) != @root.at(source) { fail :wrong_layout }
@@ -160,6 +170,15 @@ fn Model.replaced_by(self, target: Trail, source: Trail) -> Trail fails Refusal 
   parent = copy target[..target.size - 1]
   if not @is_active(parent) { fail :inactive }
   parent
+}
+
+fn Model.take_out(edit self, trail: Trail) -> Model {
+  var part = Model { root: @root.at(trail) }
+  for key in @inside(trail) {
+    part.cells[copy key[trail.size..]] = @cells.swap_remove(key) else panic("it's a key")
+  }
+
+  part
 }
 
 fn Model.put_in(edit self, trail: Trail, part: Model) {

@@ -6,7 +6,12 @@ pub fn variables() -> Layout {
   (name, file) = (Layout.buffer(), Layout.uncopyable())
   row = Layout.record([("id", Layout.plain(4)), ("name", name), ("owner", Layout.counted())])
   either = Layout.choice([("left", row), ("right", name), ("other", row)])
-  stream = Layout.choice([("closed", Layout.plain(0)), ("open", file), ("pending", either)])
+  stream = Layout.choice([
+    ("closed", Layout.plain(0)),
+    ("open", file),
+    ("named", name),
+    ("pending", either),
+  ])
   Layout.record([
     ("x", row),
     ("y", row),
