@@ -83,6 +83,34 @@ internal fn Flags.fill(edit self, start: Size, end: Size, value: Bool) {
   @words[first + 1..last].fill(if value { ones } else { 0 })
 }
 
+// Exchanges `count` of its flags with as many of `other`'s.
+internal fn Flags.swap_with(
+  edit self,
+  start: Size,
+  edit other: Flags,
+  other_start: Size,
+  count: Size,
+) {
+  for i in 0..count {
+    if @has(start + i) != other.has(other_start + i) {
+      @flip(start + i)
+      other.flip(other_start + i)
+    }
+  }
+}
+
+// The same, between two ranges that don't overlap.
+internal fn Flags.swap_within(edit self, start: Size, other_start: Size, count: Size) {
+  for i in 0..count {
+    if @has(start + i) != @has(other_start + i) {
+      @flip(start + i)
+      @flip(other_start + i)
+    }
+  }
+}
+
+fn Flags.flip(edit self, flag: Int) { @words[flag >> 6] ^= u64(1) << (flag & 63) }
+
 // In the word that has this flag, its bit and those above it.
 fn bits_from(flag: Size) -> u64 { ones <<% (flag & 63) }
 

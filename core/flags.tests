@@ -35,3 +35,31 @@ test "a range has just its own flags, wherever it meets the ends of words" {
     }
   }
 }
+
+fn every_nth(n: Int) -> (Flags, List<Bool>) {
+  var flags = Flags.new(count)
+  model = List.filled_by(count, flag => flag % n == 0)
+  for flag, value in model { flags.fill(flag, flag + 1, value) }
+  (flags, model)
+}
+
+test "a swap exchanges just its two ranges, wherever they meet the ends of words" {
+  for start in edges {
+    for other_start in edges {
+      var (flags, model) = every_nth(3)
+      var (other, other_model) = every_nth(5)
+      size = count - max(start, other_start)
+      flags.swap_with(start, edit other, other_start, size)
+      for i in 0..size {
+        swap(edit model[start + i], edit other_model[other_start + i])
+      }
+
+      expect List.filled_by(count, flag => other.has(flag)) == other_model
+
+      apart = min(size, (start - other_start).abs())
+      flags.swap_within(start, other_start, apart)
+      for i in 0..apart { model.swap(start + i, other_start + i) }
+      expect List.filled_by(count, flag => flags.has(flag)) == model
+    }
+  }
+}

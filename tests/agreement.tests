@@ -211,6 +211,21 @@ fn World.assign_move(edit self, target: Site, source: Site) {
   expect ending == outcome(() => @model.assign_move(target.trail, source.trail, edit @model_host))
 }
 
+fn World.swap_parts(edit self, one: Site, other: Site) {
+  (to, from) = (one.trail[0], other.trail[0])
+  ending = outcome(() => if to == from {
+    @values[to].swap_within(one.place, other.place)
+  } else {
+    @values.edit_two(
+      to,
+      from,
+      (first, second) => first.swap_with(one.place, edit second, other.place),
+    )
+  })
+
+  expect ending == outcome(() => @model.swap_parts(one.trail, other.trail))
+}
+
 // Replaces the second value with a clone of the first.
 fn World.clone(edit self, second: Site) {
   @clear(second)
@@ -310,7 +325,11 @@ fn World.take_overwriting_turn(edit self, sites: [Site], edit rng: Rng) {
   if rng.below(2) == 0 { @fill(target, edit rng) }
   if rng.below(4) > 0 { @fill(source, edit rng) }
 
-  if rng.below(2) == 0 { @assign_copy(target, source) } else { @assign_move(target, source) }
+  match rng.below(3) {
+    0 => @assign_copy(target, source)
+    1 => @assign_move(target, source)
+    else => @swap_parts(target, source)
+  }
 }
 
 fn run_world(seed: u64) {

@@ -160,6 +160,15 @@ pub fn Model.assign_move(edit self, target: Trail, source: Trail, edit host: Fak
   @put_in(target, spare)
 }
 
+pub fn Model.swap_parts(edit self, one: Trail, other: Trail) fails Refusal {
+  if @root.at(one) != @root.at(other) { fail :wrong_layout }
+  if not @is_active(one) or not @is_active(other) { fail :inactive }
+  from_one = @take_out(one)
+  from_other = @take_out(other)
+  @put_in(one, from_other)
+  @put_in(other, from_one)
+}
+
 // The part whose contents an assignment replaces, unless it's refused.
 fn Model.replaced_by(self, target: Trail, source: Trail) -> Trail fails Refusal {
   if @root.at(target) != @root.at(source) { fail :wrong_layout }
