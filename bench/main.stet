@@ -69,6 +69,14 @@ fn time_one_row(edit counter: Counter) {
       value.move_within(second, first)
       value.move_within(first, second)
     })
+
+    time("assign by moving, there and back", rounds, _ => {
+      value.assign_move_within(second, first, edit host)
+      value.assign_move_within(first, second, edit host)
+    })
+
+    time("assign a copy of a row", rounds, _ => value.assign_copy_within(second, first, edit host))
+    time("swap two rows", rounds, _ => value.swap_within(second, first))
   })
 }
 

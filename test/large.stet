@@ -40,7 +40,8 @@ Counts is Host {
   fn destroy(edit self, _kind: u32, handle: u64) { @add(handle, -1) }
 }
 
-// Fills a value, fails a copy at its last resource, makes a good one, and cleans up both.
+// Fills a value, fails a copy at its last resource, makes a good one, assigns and swaps between the
+// two, and cleans up both.
 fn exercise<E>(layout: Layout, fill: fn(edit Value, edit Counts) fails E) {
   var counts = Counts {}
   Value.scoped(layout, edit counts, (edit value, edit host) => {
@@ -55,12 +56,34 @@ fn exercise<E>(layout: Layout, fill: fn(edit Value, edit Counts) fails E) {
     }
 
     host.budget = resources
-    twin = value.clone(edit host)
+    var twin = value.clone(edit host)
     if host.counts.sum() != 2 * resources { panic("a copy missed a resource") }
+    assign_and_swap(edit value, edit twin, edit host) catch _ { panic("a valid call failed") }
     twin.clean_up(edit host)
   })
 
   if counts.counts.any(count => count != 0) { panic("a resource was leaked") }
+}
+
+// The two start whole, and `twin` ends empty.
+fn assign_and_swap(edit value: Value, edit twin: Value, edit host: Counts) {
+  whole = value.layout.place()
+  before = copy host.counts
+  resources = before.sum() / 2
+  host.budget = resources - 1
+  var has_failed = false
+  twin.assign_copy_from(whole, value, whole, edit host) catch Exhausted {} { has_failed = true }
+  if not has_failed { panic("the assignment should have failed") }
+  if not host.counts.starts_with(before) or host.counts.sum() != 2 * resources {
+    panic("a failed assignment changed a count")
+  }
+
+  host.budget = resources
+  twin.assign_copy_from(whole, value, whole, edit host)
+  twin.assign_move_from(whole, edit value, whole, edit host)
+  value.swap_with(whole, edit twin, whole)
+  if host.counts.sum() != resources { panic("an assignment missed a resource") }
+  if value.status(whole) != :whole or twin.status(whole) != :empty { panic("a swap missed a part") }
 }
 
 fn many_rows(count: Size) {
