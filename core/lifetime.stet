@@ -17,6 +17,8 @@ pub type Operation =
   | move_within
   | copy_from
   | copy_within
+  | assign_copy_from
+  | assign_copy_within
   | clone
   | swap_values
 
@@ -143,6 +145,8 @@ fn make_call<H: Host>(
       :move_within => first.move_within(target, part)
       :copy_from => first.copy_from(target, second, part, edit host)
       :copy_within => first.copy_within(target, part, edit host)
+      :assign_copy_from => first.assign_copy_from(target, second, part, edit host)
+      :assign_copy_within => first.assign_copy_within(target, part, edit host)
       :clone => {
         twin = first.clone(edit host)
         replace(edit second, twin).clean_up(edit host)

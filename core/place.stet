@@ -179,6 +179,7 @@ internal spec fn is_condition_for(condition: Frozen<Condition>?, site: Site) -> 
   if not site.is_case() { return is_condition_for(condition, parent) }
 
   condition is some(choice)
+    and identical(choice.layout, parent.layout())
     and choice.at == parent.at()
     and choice.flag == parent.flag()
     and choice.tag == i

@@ -1,6 +1,6 @@
 // For claims: a part of a layout, named by the way there. A Place claims to be where its Site is.
 
-part proofs/site
+part proofs/nesting, proofs/site
 
 import ./history { Reference }
 import ./layout { Layout }

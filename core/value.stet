@@ -4,7 +4,7 @@
 // when none is. For that, selecting a case also sets the flags that only longer cases would use.
 // The bytes of an empty part mean nothing, and may still hold handles that it no longer owns.
 
-part value_assign, value_rules, value_swap, proofs/value
+part value_assign, value_rules, value_swap, proofs/value, proofs/value_assign
 
 import ./flags { Flags }
 import ./history { History, Reference, grows_by }
@@ -14,7 +14,7 @@ import ./memory { Memory }
 import ./place { Condition, Place, condition_is_right, is_met }
 import ./plan
 import ./run
-import ./site
+import ./site { Site }
 import ./view { View }
 
 // It can't be dropped or duplicated. The only way to end one is `clean_up`.

@@ -44,6 +44,22 @@ spec fn can_transfer(receiver: Value, target: Place, source: Value, part: Place)
     and receiver.has_empty(target)
 }
 
+// An assignment replaces what its target holds, or for an inactive case, what its choice holds.
+spec fn Value.replaced_site(self, target: Place) -> Site {
+  :inside(parent, _) = target.site else return target.site
+  if target.site.is_case() and not target.site.is_active(@memory()) { parent } else { target.site }
+}
+
+spec fn Value.can_overwrite(self, target: Place) -> Bool {
+  @accepts(target) and @replaced_site(target).is_active(@memory())
+}
+
+spec fn can_assign(receiver: Value, target: Place, source: Value, part: Place) -> Bool {
+  target.layout.shape.digest == part.layout.shape.digest
+    and source.has_whole(part)
+    and receiver.can_overwrite(target)
+}
+
 // What a call changes.
 
 spec fn has_flag(place: Place, flag: Int) -> Bool {
@@ -76,6 +92,31 @@ spec fn Value.has_selected(self, before: Value, case: Place, choice: Condition) 
         == (before.flags.is_set(flag)
           or (choice.flag <= flag < choice.end_flag and not has_flag(case, flag)))
     }
+}
+
+spec fn Value.replaced(self, target: Place) -> View { @replaced_site(target).view(@memory()) }
+
+// The target is active and whole, and nothing has changed outside what it replaced.
+spec fn Value.has_overwritten(self, before: Value, target: Place) -> Bool {
+  @has_whole(target) and site.changes_only(before.replaced(target), @memory(), @flags.room())
+}
+
+// The host copied each of the original's resources, and only then released just what was replaced.
+// The target owns those copies.
+spec fn Value.has_assigned_copy(
+  self,
+  before: Value,
+  target: Place,
+  original: View,
+  was: History?,
+  now: History?,
+) -> Bool {
+  (acquired, released) = (@view(target).references(), before.replaced(target).references())
+  calls = History { copied: original.references(), acquired, released, early_releases: 0 }
+  @has_overwritten(before, target)
+    and @view(target).is_copy_of(original)
+    and @has_traded(before, released, acquired)
+    and grows_by(was, now, calls)
 }
 
 // What a value owns.
