@@ -19,6 +19,8 @@ pub type Operation =
   | copy_within
   | assign_copy_from
   | assign_copy_within
+  | assign_move_from
+  | assign_move_within
   | clone
   | swap_values
 
@@ -147,6 +149,8 @@ fn make_call<H: Host>(
       :copy_within => first.copy_within(target, part, edit host)
       :assign_copy_from => first.assign_copy_from(target, second, part, edit host)
       :assign_copy_within => first.assign_copy_within(target, part, edit host)
+      :assign_move_from => first.assign_move_from(target, edit second, part, edit host)
+      :assign_move_within => first.assign_move_within(target, part, edit host)
       :clone => {
         twin = first.clone(edit host)
         replace(edit second, twin).clean_up(edit host)

@@ -80,9 +80,32 @@ pub fn Value.assign_move_from<H: Host>(
   part: Place,
   edit host: H,
 ) fails Refusal {
+  claim if fails {
+    identical(self, old self) and identical(source, old source) and identical(host, old host)
+  }
+
+  claim succeeds == can_assign(old self, target, old source, part)
+  claim identical(source.layout, (old source).layout)
+  claim source.bytes == (old source).bytes and source.keeps_other_flags(old source, part)
+  claim if succeeds { source.holds_none(part) }
+  claim if succeeds and can_judge_transfer(old self, target, old source, part) {
+    moved = (old source).view(part).references()
+    released = (old self).replaced(target).references()
+    @has_overwritten(old self, target)
+      and @view(target).is_same_as((old source).view(part))
+      and source.has_traded(old source, moved, [])
+      and @has_traded(old self, released, moved)
+      and grows_by((old host).history(), host.history(), History { released })
+  }
+
   check_assignment(self, target, source, part)
   source.mark(part, false)
   @overwrite(target, source.bytes[part.at..part.end()], edit host)
+  proof if can_judge_transfer(old self, target, old source, part) {
+    place_is_inside(old source, part)
+    place_is_replaced(old source, source, part)
+    view.same_owns_same(@view(target), (old source).view(part))
+  }
 }
 
 // Like `assign_move_from`, between two places of one value. The part may be in the case that the
@@ -90,11 +113,30 @@ pub fn Value.assign_move_from<H: Host>(
 // happens.
 pub fn Value.assign_move_within<H: Host>(edit self, target: Place, part: Place, edit host: H)
     fails Refusal {
+  spec is_itself = identical(target.site, part.site)
+  claim if fails or is_itself { identical(self, old self) and identical(host, old host) }
+  claim succeeds == can_assign(old self, target, old self, part)
+  claim if succeeds and can_judge_transfer(old self, target, old self, part) and not is_itself {
+    released = (old self).replaced(target).references_outside((old self).view(part))
+    @has_moved_over(old self, target, part)
+      and @view(target).is_same_as((old self).view(part))
+      and @has_traded(old self, released, [])
+      and grows_by((old host).history(), host.history(), History { released })
+  }
+
   check_assignment(self, target, self, part)
   if @is_already_there(target, part) { return }
   contents = copy @bytes[part.at..part.end()]
   @mark(part, false)
+  proof if can_judge_transfer(old self, target, old self, part) {
+    rest_is_replaced(old self, self, target, part)
+  }
+
   @overwrite(target, contents, edit host)
+  proof if can_judge_transfer(old self, target, old self, part) {
+    place_is_inside(old self, part)
+    view.same_owns_same(@view(target), (old self).view(part))
+  }
 }
 
 fn check_assignment(receiver: Value, target: Place, source: Value, part: Place) fails Refusal {

@@ -101,6 +101,18 @@ spec fn Value.has_overwritten(self, before: Value, target: Place) -> Bool {
   @has_whole(target) and site.changes_only(before.replaced(target), @memory(), @flags.room())
 }
 
+// The same, except that the part is empty, unless it was in what was replaced.
+spec fn Value.has_moved_over(self, before: Value, target: Place, part: Place) -> Bool {
+  replaced = before.replaced(target)
+  @has_whole(target)
+    and (if before.is_active(target) { @holds_none(part) })
+    and view.differ_only_in(@bytes, before.bytes, replaced.at, replaced.end())
+    and every flag in 0..@flags.room() {
+      replaced.flag <= flag < replaced.end_flag()
+        or @flags.is_set(flag) == (before.flags.is_set(flag) and not has_flag(part, flag))
+    }
+}
+
 // The host copied each of the original's resources, and only then released just what was replaced.
 // The target owns those copies.
 spec fn Value.has_assigned_copy(

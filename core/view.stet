@@ -43,6 +43,15 @@ internal spec fn View.slots(self) -> [Slot] { @memory.slots(@layout.shape, @at, 
 // What it owns, in the order that it was described.
 internal spec fn View.references(self) -> [Reference] { @memory.references(@slots()) }
 
+// The same, less what's in the bytes of `hole`.
+internal spec fn View.references_outside(self, hole: View) -> [Reference] {
+  @memory.references(outside(@slots(), hole))
+}
+
+internal spec fn outside(slots: [Slot], hole: View) -> [Slot] {
+  slots.filter(slot => not hole.at <= slot.at < hole.end())
+}
+
 // How many times it owns this.
 internal spec fn View.owns(self, reference: Reference) -> Int { @references().count_of(reference) }
 

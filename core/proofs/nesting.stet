@@ -110,3 +110,114 @@ internal proof fn alike_are_apart(one: Site, other: Site, memory: Memory) {
   flag = max(one.flag(), other.flag())
   if one.has_flag(flag) and other.has_flag(flag) { sites_nest(one, other, memory, flag) }
 }
+
+// A handle or a tag is in another active part if its flag is, or one of its first four bytes.
+proof fn own_flag_tells(site: Site, other: Site, memory: Memory) {
+  spec part = site.view(memory)
+  spec hole = other.view(memory)
+
+  require are_both_active(site, other, memory), part.layout.shape.form is :resource(_) | :choice(_)
+
+  claim if other.has_flag(part.flag) {
+    is_inside(part, hole)
+  } else {
+    max(part.at, hole.at) >= min(part.at + 4, hole.end())
+  }
+
+  byte = max(part.at, hole.at)
+  if other.has_flag(part.flag) {
+    if site.weight() <= other.weight() {
+      sites_nest(site, other, memory, part.flag)
+    } else {
+      sites_nest(other, site, memory, part.flag)
+    }
+  } else if byte < min(part.at + 4, hole.end()) {
+    flag_is_found(site, memory, byte)
+    flag_is_found(other, memory, byte)
+    prove flag_for(part, byte) == part.flag
+  }
+}
+
+// In `after`, the site's flags are clear, and nothing else has changed.
+internal spec fn is_emptied(site: Site, before: Memory, after: Memory) -> Bool {
+  after.bytes == before.bytes
+    and site.view(after).holds_none()
+    and changes_only(site.view(before), after, site.root().shape.flag_count)
+}
+
+// Once a part is emptied, any other has just the resources that were outside it, in the same order.
+internal proof fn rest_is_left(site: Site, emptied: Site, before: Memory, after: Memory) {
+  spec part = site.view(before)
+
+  require are_both_active(site, emptied, before), is_emptied(emptied, before, after)
+
+  claim site.view(after).slots() == view.outside(part.slots(), emptied.view(before))
+
+  decreases (site.weight(), part.part_count() + 1)
+
+  site_is_inside(site, before)
+  match part.layout.shape.form {
+    :plain => {}
+    :resource(_) => own_flag_tells(site, emptied, before)
+    :choice(_) => {
+      own_flag_tells(site, emptied, before)
+      view.slots_are_in_order(part)
+      prove after.tag(part.at) == part.tag()
+      if part.has_part(part.tag()) {
+        rest_is_left(:inside(site, part.tag()), emptied, before, after)
+      }
+    }
+    :record(_) | :array(_, _) => first_are_left(site, part.part_count(), emptied, before, after)
+  }
+}
+
+proof fn first_are_left(site: Site, n: Int, emptied: Site, before: Memory, after: Memory) {
+  spec part = site.view(before)
+
+  require are_both_active(site, emptied, before), is_emptied(emptied, before, after)
+  require not part.is_choice(), 0 <= n <= part.part_count()
+
+  claim site.view(after).slots_of_first(n)
+    == view.outside(part.slots_of_first(n), emptied.view(before))
+
+  decreases (site.weight(), n)
+
+  if n > 0 {
+    first_are_left(site, n - 1, emptied, before, after)
+    rest_is_left(:inside(site, n - 1), emptied, before, after)
+  }
+}
+
+// A change to one part can't deactivate another of the same layout.
+internal proof fn alike_stays_active(site: Site, changed: Site, before: Memory, after: Memory) {
+  require are_both_active(site, changed, before), identical(site.layout(), changed.layout())
+  require site.whole_view(before).fits()
+  require changes_only(changed.view(before), after, site.root().shape.flag_count)
+  claim site.is_active(after)
+  claim identical(site, changed) or are_apart(site.view(before), changed.view(before))
+
+  alike_are_apart(site, changed, before)
+  if identical(site, changed) or site.layout().shape.flag_count == 0 {
+    change_is_local(site, before, after)
+  } else {
+    stays_active(site, site.flag(), changed, before, after)
+  }
+}
+
+// Nor can it deactivate a choice that has more flags, or change its case.
+internal proof fn larger_choice_is_kept(
+  choice: Site,
+  changed: Site,
+  before: Memory,
+  after: Memory,
+) {
+  require are_both_active(choice, changed, before), choice.view(before).is_choice()
+  require changed.layout().shape.flag_count < choice.layout().shape.flag_count
+  require choice.whole_view(before).fits(), is_emptied(changed, before, after)
+  claim choice.is_active(after) and after.is_set(choice.flag()) == before.is_set(choice.flag())
+  claim after.tag(choice.at()) == before.tag(choice.at())
+
+  site_is_inside(choice, before)
+  own_flag_tells(choice, changed, before)
+  stays_active(choice, choice.flag(), changed, before, after)
+}

@@ -126,73 +126,28 @@ proof fn neighbor_is_same(parent: View, i: Int, j: Int, after: Memory, flag_coun
   layout.parts_are_apart(parent.layout, min(i, j), max(i, j))
 }
 
-// The part is, or has an active one that is, a choice with these flags.
-spec fn has_choice(part: View, flag: Int, end: Int) -> Bool {
-  decreases part.layout.shape.weight()
-
-  (part.is_choice() and part.flag == flag and part.end_flag() == end)
-    or any i in 0..part.part_count() { part.has_part(i) and has_choice(part.part(i), flag, end) }
-}
-
-proof fn choice_is_inside(part: View, flag: Int, end: Int) {
-  claim if has_choice(part, flag, end) { part.flag <= flag < end <= part.end_flag() }
-  decreases part.layout.shape.weight()
-
-  prove every i in 0..part.part_count() {
-    if has_choice(part.part(i), flag, end) { part.flag <= flag < end <= part.end_flag() }
-  } by {
-    choice_is_inside(part.part(i), flag, end)
-    layout.part_is_inside(part.layout, i)
-  }
-}
-
-// An active choice is in the active part that has its first flag.
-proof fn choice_is_found(site: Site, memory: Memory, flag: Int, end: Int) {
-  spec part = site.view(memory)
-
-  require site.is_active(memory), part.flag <= flag < part.end_flag()
-
-  claim has_choice(site.whole_view(memory), flag, end) == has_choice(part, flag, end)
-
-  if site is :inside(parent, i) {
-    outer = parent.view(memory)
-    layout.part_is_inside(outer.layout, i)
-    choice_is_found(parent, memory, flag, end)
-    prove every j in 0..outer.part_count() {
-      if j != i and outer.has_part(j) { not has_choice(outer.part(j), flag, end) }
-    } by {
-      choice_is_inside(outer.part(j), flag, end)
-      layout.parts_are_apart(outer.layout, min(i, j), max(i, j))
-    }
-  }
-}
-
-// Emptying a part only deactivates what's inside it. This site has a flag that isn't.
+// Changing a part only deactivates what's inside it. This site has a flag that isn't.
 internal proof fn stays_active(
   site: Site,
   flag: Int,
-  emptied: Site,
+  changed: Site,
   before: Memory,
   after: Memory,
 ) {
-  spec hole = emptied.view(before)
-
-  require site.is_active(before), emptied.is_active(before), identical(site.root(), emptied.root())
-  require site.flag() <= flag < site.view(before).end_flag(),
-    not hole.flag <= flag < hole.end_flag()
-  require changes_only(hole, after, site.root().shape.flag_count), after.bytes == before.bytes
+  require are_both_active(site, changed, before), site.has_flag(flag), not changed.has_flag(flag)
+  require site.whole_view(before).fits()
+  require changes_only(changed.view(before), after, site.root().shape.flag_count)
 
   claim site.is_active(after)
 
   if site is :inside(parent, i) {
     outer = parent.view(before)
     layout.part_is_inside(outer.layout, i)
-    stays_active(parent, flag, emptied, before, after)
+    stays_active(parent, flag, changed, before, after)
     site_is_inside(parent, before)
-    if outer.is_choice() and hole.flag <= outer.flag < hole.end_flag() {
-      choice_is_found(parent, before, outer.flag, outer.end_flag())
-      choice_is_found(emptied, before, outer.flag, outer.end_flag())
-      choice_is_inside(hole, outer.flag, outer.end_flag())
+    if outer.is_choice() {
+      own_flag_tells(parent, changed, before)
+      view.tags_go_by_bytes(parent.view(after), outer)
     }
   }
 }

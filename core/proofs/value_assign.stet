@@ -92,3 +92,31 @@ proof fn same_start_is_same_place(value: Value, one: Place, other: Place) {
     view.owns_nothing(value.view(other))
   }
 }
+
+// Emptying the part doesn't change which place is replaced, but only what that owns.
+proof fn rest_is_replaced(before: Value, after: Value, target: Place, part: Place) {
+  spec replaced = before.replaced(target)
+
+  require can_judge_transfer(before, target, before, part), can_assign(before, target, before, part)
+  require not identical(target.site, part.site), identical(after.layout, before.layout)
+  require after.bytes == before.bytes, after.keeps_other_flags(before, part), after.holds_none(part)
+
+  claim after.has_traded(before, before.view(part).references(), [])
+  claim after.can_overwrite(target)
+  claim identical(after.replaced(target), replaced.in_memory(after.memory()))
+  claim after.replaced(target).references() == replaced.references_outside(before.view(part))
+  claim if before.is_active(target) { site.are_apart(replaced, before.view(part)) }
+
+  (was, now) = (before.memory(), after.memory())
+  place_is_replaced(before, after, part)
+  replaced_is_found(before, target)
+  if before.is_active(target) {
+    site.alike_stays_active(target.site, part.site, was, now)
+  } else {
+    site.larger_choice_is_kept(before.replaced_site(target), part.site, was, now)
+  }
+
+  prove identical(after.replaced_site(target), before.replaced_site(target))
+  site.rest_is_left(before.replaced_site(target), part.site, was, now)
+  prove every at: Int { now.handle(at) == was.handle(at) }
+}
