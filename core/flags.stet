@@ -91,7 +91,13 @@ internal fn Flags.swap_with(
   other_start: Size,
   count: Size,
 ) {
+  claim @has_received(old self, start, old other, other_start, count)
+  claim other.has_received(old other, other_start, old self, start, count)
+
   for i in 0..count {
+    invariant @has_received(old self, start, old other, other_start, i)
+    invariant other.has_received(old other, other_start, old self, start, i)
+
     if @has(start + i) != other.has(other_start + i) {
       @flip(start + i)
       other.flip(other_start + i)
@@ -101,7 +107,14 @@ internal fn Flags.swap_with(
 
 // The same, between two ranges that don't overlap.
 internal fn Flags.swap_within(edit self, start: Size, other_start: Size, count: Size) {
+  spec are_apart = start + count <= other_start or other_start + count <= start
+  claim @room() == (old self).room()
+  claim if are_apart { @has_exchanged(old self, start, other_start, count) }
+
   for i in 0..count {
+    invariant @room() == (old self).room()
+    invariant if are_apart { @has_exchanged(old self, start, other_start, i) }
+
     if @has(start + i) != @has(other_start + i) {
       @flip(start + i)
       @flip(other_start + i)
@@ -109,7 +122,14 @@ internal fn Flags.swap_within(edit self, start: Size, other_start: Size, count: 
   }
 }
 
-fn Flags.flip(edit self, flag: Int) { @words[flag >> 6] ^= u64(1) << (flag & 63) }
+fn Flags.flip(edit self, flag: Int) {
+  claim @room() == (old self).room()
+  claim every other in 0..@room() {
+    (@is_set(other) != (old self).is_set(other)) == (other == flag)
+  }
+
+  @words[flag >> 6] ^= u64(1) << (flag & 63)
+}
 
 // In the word that has this flag, its bit and those above it.
 fn bits_from(flag: Size) -> u64 { ones <<% (flag & 63) }
@@ -119,6 +139,52 @@ fn bits_through(flag: Size) -> u64 { ones >> (63 - (flag & 63)) }
 
 fn fill_bits(edit word: u64, mask: u64, value: Bool) {
   word = if value { word | mask } else { word & ~mask }
+}
+
+// It's as it was, except that `count` of its flags are those that `giver` had from `from` on.
+spec fn Flags.has_received(
+  self,
+  before: Flags,
+  start: Int,
+  giver: Flags,
+  from: Int,
+  count: Int,
+) -> Bool {
+  @room() == before.room() and every flag in 0..@room() {
+    @is_set(flag)
+      == if start <= flag < start + count {
+        giver.is_set(flag - start + from)
+      } else {
+        before.is_set(flag)
+      }
+  }
+}
+
+spec fn Flags.has_exchanged(self, before: Flags, one: Int, other: Int, count: Int) -> Bool {
+  every flag in 0..@room() {
+    @is_set(flag) == before.is_set(partner(flag, one, other, count))
+  }
+}
+
+// Where an index goes when two ranges are exchanged.
+spec fn partner(i: Int, one: Int, other: Int, count: Int) -> Int {
+  if one <= i < one + count { return i - one + other }
+  if other <= i < other + count { i - other + one } else { i }
+}
+
+// Its own flags up to `cut`, and then those of `rest`.
+internal spec fn Flags.followed_by(self, rest: Flags, cut: Int) -> Flags {
+  opaque
+
+  require 0 <= cut < @room(), rest.room() == @room()
+  claim result.room() == @room()
+  claim every flag in 0..@room() {
+    result.is_set(flag) == if flag < cut { @is_set(flag) } else { rest.is_set(flag) }
+  }
+
+  index = cut >> 6
+  word = (@words[index] & ~bits_from(cut)) | (rest.words[index] & bits_from(cut))
+  Flags { words: @words[..index] + [word] + rest.words[index + 1..] }
 }
 
 // If the flags in these bits of one word are all `value`, a mask shows that.

@@ -5,7 +5,7 @@ import ./host { Host }
 import ./layout { Layout, Resource }
 import ./place { Place }
 import ./plan
-import ./value { Value, collide, held_as }
+import ./value { Value, can_judge_transfer, collide, held_as }
 
 pub type Operation =
   | write
@@ -21,6 +21,8 @@ pub type Operation =
   | assign_copy_within
   | assign_move_from
   | assign_move_within
+  | swap_with
+  | swap_within
   | clone
   | swap_values
 
@@ -151,6 +153,8 @@ fn make_call<H: Host>(
       :assign_copy_within => first.assign_copy_within(target, part, edit host)
       :assign_move_from => first.assign_move_from(target, edit second, part, edit host)
       :assign_move_within => first.assign_move_within(target, part, edit host)
+      :swap_with => first.swap_with(target, edit second, part)
+      :swap_within => first.swap_within(target, part)
       :clone => {
         twin = first.clone(edit host)
         replace(edit second, twin).clean_up(edit host)
@@ -158,6 +162,23 @@ fn make_call<H: Host>(
       :swap_values => swap(edit first, edit second)
     }
   } catch _ {}
+}
+
+// Swapping twice restores every byte and every flag. The second swap can't be refused alone.
+pub fn swap_twice(edit first: Value, one: Place, edit second: Value, other: Place) {
+  claim if can_judge_transfer(old first, one, old second, other) {
+    first.is_same_as(old first) and second.is_same_as(old second)
+  }
+
+  first.swap_with(one, edit second, other)
+  first.swap_with(one, edit second, other)
+}
+
+pub fn swap_twice_within(edit first: Value, one: Place, other: Place) {
+  claim if can_judge_transfer(old first, one, old first, other) { first.is_same_as(old first) }
+
+  first.swap_within(one, other)
+  first.swap_within(one, other)
 }
 
 // Any host can be wrapped in this, which passes on each call and keeps a history. So the claims

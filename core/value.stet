@@ -4,7 +4,7 @@
 // when none is. For that, selecting a case also sets the flags that only longer cases would use.
 // The bytes of an empty part mean nothing, and may still hold handles that it no longer owns.
 
-part value_assign, value_rules, value_swap, proofs/value, proofs/value_assign
+part value_assign, value_rules, value_swap, proofs/value, proofs/value_assign, proofs/value_swap
 
 import ./flags { Flags }
 import ./history { History, Reference, grows_by }

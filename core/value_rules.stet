@@ -60,10 +60,20 @@ spec fn can_assign(receiver: Value, target: Place, source: Value, part: Place) -
     and receiver.can_overwrite(target)
 }
 
+spec fn can_swap(value: Value, place: Place, other: Value, other_place: Place) -> Bool {
+  place.layout.shape.digest == other_place.layout.shape.digest
+    and value.is_active(place)
+    and other.is_active(other_place)
+}
+
 // What a call changes.
 
 spec fn has_flag(place: Place, flag: Int) -> Bool {
   place.flag <= flag < place.flag + place.layout.shape.flag_count
+}
+
+spec fn has_byte(place: Place, byte: Int) -> Bool {
+  place.at <= byte < place.at + place.layout.shape.size
 }
 
 spec fn Value.has_bytes(self, place: Place, bytes: [u8]) -> Bool {
@@ -130,6 +140,32 @@ spec fn Value.has_assigned_copy(
     and @has_traded(before, released, acquired)
     and grows_by(was, now, calls)
 }
+
+// The place is still active, and has just what `given` had. Nothing else has changed.
+spec fn Value.has_received(self, before: Value, place: Place, given: View) -> Bool {
+  @is_active(place)
+    and @view(place).is_same_as(given)
+    and @differs_only_at(before, place)
+    and @has_traded(before, before.view(place).references(), given.references())
+}
+
+// Each of the two places has just what the other had, and nothing else has changed.
+spec fn Value.has_swapped(self, before: Value, one: Place, other: Place) -> Bool {
+  @view(one).is_same_as(before.view(other))
+    and @view(other).is_same_as(before.view(one))
+    and @bytes.size == before.bytes.size
+    and (every i in 0..@bytes.size {
+      has_byte(one, i) or has_byte(other, i) or @bytes[i] == before.bytes[i]
+    })
+    and every flag in 0..@flags.room() {
+      has_flag(one, flag)
+        or has_flag(other, flag)
+        or @flags.is_set(flag) == before.flags.is_set(flag)
+    }
+}
+
+// The two have the same layout, bytes and flags.
+internal spec fn Value.is_same_as(self, other: Value) -> Bool { @whole().is_same_as(other.whole()) }
 
 // What a value owns.
 
