@@ -112,9 +112,6 @@ internal fn Flags.swap_within(edit self, start: Size, other_start: Size, count: 
   claim if are_apart { @has_exchanged(old self, start, other_start, count) }
 
   for i in 0..count {
-    invariant @room() == (old self).room()
-    invariant if are_apart { @has_exchanged(old self, start, other_start, i) }
-
     if @has(start + i) != @has(other_start + i) {
       @flip(start + i)
       @flip(other_start + i)

@@ -22,6 +22,8 @@ pub fn Value.swap_with(edit self, place: Place, edit other: Value, other_place: 
     place_is_inside(old self, place)
     place_is_inside(old other, other_place)
     place_receives(old self, self, place, (old other).view(other_place))
+
+    // The same holds in the other direction.
     place_receives(old other, other, other_place, (old self).view(place))
   }
 }
@@ -67,12 +69,7 @@ fn swap_bytes(edit one: [u8], at: Size, edit other: [u8], other_at: Size, size: 
   claim has_taken_bytes(one, old one, at, old other, other_at, size)
   claim has_taken_bytes(other, old other, other_at, old one, at, size)
 
-  for i in 0..size {
-    invariant has_taken_bytes(one, old one, at, old other, other_at, i)
-    invariant has_taken_bytes(other, old other, other_at, old one, at, i)
-
-    swap(edit one[at + i], edit other[other_at + i])
-  }
+  for i in 0..size { swap(edit one[at + i], edit other[other_at + i]) }
 }
 
 spec fn has_taken_bytes(

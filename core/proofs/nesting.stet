@@ -84,9 +84,11 @@ proof fn sites_nest(inner: Site, outer: Site, memory: Memory, flag: Int) {
     or (inner.weight() < outer.weight()
       and part_has_flag(parent, part_with_flag(parent, parent.part_count(), flag), flag))
 
+  // The way down from the root ends at the inner site.
   descent_passes(inner, memory, flag, inner.weight())
+
+  // It goes through the outer one too.
   descent_passes(outer, memory, flag, inner.weight())
-  prove identical(descend(outer, memory, flag, inner.weight()), inner)
   descent_stays_inside(outer, memory, flag, inner.weight())
 }
 
@@ -134,7 +136,6 @@ proof fn own_flag_tells(site: Site, other: Site, memory: Memory) {
   } else if byte < min(part.at + 4, hole.end()) {
     flag_is_found(site, memory, byte)
     flag_is_found(other, memory, byte)
-    prove flag_for(part, byte) == part.flag
   }
 }
 

@@ -28,7 +28,6 @@ proof fn replaced_is_found(value: Value, target: Place) {
 
   condition_is_right(target.condition, target.site, value.memory())
   site.site_is_inside(value.replaced_site(target), value.memory())
-  if target.site is :inside(parent, i) { layout.part_is_inside(parent.layout(), i) }
 }
 
 proof fn place_is_overwritten(before: Value, after: Value, target: Place) {
@@ -118,5 +117,4 @@ proof fn rest_is_replaced(before: Value, after: Value, target: Place, part: Plac
 
   prove identical(after.replaced_site(target), before.replaced_site(target))
   site.rest_is_left(before.replaced_site(target), part.site, was, now)
-  prove every at: Int { now.handle(at) == was.handle(at) }
 }

@@ -22,7 +22,6 @@ proof fn swap_keeps_all(before: Value, after: Value, one: Place, other: Place) {
   (was, now) = (before.memory(), after.memory())
   place_is_inside(before, one)
   place_is_inside(before, other)
-  site.alike_are_apart(one.site, other.site, was)
   middle = halfway(before, after, one, other)
   site.change_is_local(one.site, was, middle)
   site.alike_stays_active(other.site, one.site, was, middle)
