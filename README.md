@@ -30,12 +30,16 @@ fn main() {
     value.copy_within(pair.place("1"), pair.place("0"), edit host)
     _ = value.take_handle(pair.place("0.customer"))  // This reference is ours again.
     Console.print("{host.count} references, and the pair is {value.status(pair.place())}")
+
+    // This is `pair[0] = pair[1]`. Its target may be in use, and a failed copy would leave it alone.
+    value.assign_copy_within(pair.place("0"), pair.place("1"), edit host)
+    Console.print("{host.count} references, and the pair is {value.status(pair.place())}")
   })
 
   Console.print("{heap.count} reference")
 }
 ```
-That prints `2 references, and the pair is partial`, and then `1 reference`. demo/main.stet goes on to buffers, choices and a copy that runs out of memory.
+That prints `2 references, and the pair is partial`, then `3 references, and the pair is whole`, and then `1 reference`. demo/main.stet goes on to buffers, choices and a copy that runs out of memory.
 
 ## Layouts and places
 | Layout | Bytes | A copy calls | A cleanup calls |
@@ -60,33 +64,40 @@ A resource is a u64 handle, and `kind` is a number of yours that's passed to the
 | `select(case)`, `selected(choice)` | Activates a case of an empty choice, and says which is active. |
 | `move_from(target, source, part)`, `move_within(target, part)` | Moves a whole part to an empty place. |
 | `copy_from(target, source, part, host)`, `copy_within(target, part, host)`, `clone(host)` | Copies a whole part to an empty place, or the whole value to a new one. If the host fails, it releases what it acquired, and passes on the host's failure. |
+| `assign_copy_from(target, source, part, host)`, `assign_copy_within(target, part, host)` | Copies a whole part, and only then releases what the target still owned. If the host fails, it releases what it acquired, and passes on the host's failure with nothing changed. |
+| `assign_move_from(target, source, part, host)`, `assign_move_within(target, part, host)` | Releases what the target still owned, and moves a whole part there. |
+| `swap_with(place, other, other_place)`, `swap_within(one, other)` | Exchanges two active places, with their selected cases and their empty parts. |
 | `clear(place, host)` | Releases what a place still owns, and leaves it empty. |
 | `status(place)` | Says if it's `whole`, `partial`, `empty` or `inactive`. |
+
+An assignment's target may be whole, partial or empty, and assigning a whole place to itself does nothing. The target may also be an inactive case of an active choice. That selects the case, and releases what the choice still owned. The source may be in the old case, so `e = Right(e.left.name)` is `value.assign_move_within(e.part("right"), e.part("left").part("name"), edit host)`.
 
 A misuse, such as a second move of one field, fails with a `Refusal`. Give your host's failures a type of their own, or you can't tell them from those. For your own tests, the package has a `FakeHost` that panics at a double release.
 
 ## What's proved, and what's only tested
 These are proved, for every layout and every host:
-- **Each resource is released exactly once.** A value owns what's in its initialized, active fields. Each call changes that by just what it puts, takes, moves, copies or clears. `clear` and `clean_up` release just what's owned, in order, with the right operation, kind and handle, so a moved or inactive field is never released. core/lifetime.stet adds these up for any series of calls on two values, misuses and failed copies included.
-- **A copy that fails** has cloned or retained only the first few of its source's resources, and after that has released just what it acquired. Its source is unchanged, and its target is still empty.
+- **Each resource is released exactly once.** A value owns what's in its initialized, active fields. Each call changes that by just what it puts, takes, moves, copies, replaces, swaps or clears. `clear` and `clean_up` release just what's owned, in order, with the right operation, kind and handle, so a moved or inactive field is never released. core/lifetime.stet adds these up for any series of calls on two values, misuses and failed copies included.
+- **A copy that fails** has cloned or retained only the first few of its source's resources, and after that has released just what it acquired. Its source is unchanged, and its target is still empty. If it was an assignment, no byte, empty part or selected case of either value has changed.
 - **A copy that succeeds** has cloned or retained each of its source's resources once, and owns what the host gave it. Its other bytes are the source's.
+- **An assignment that succeeds** has released just what it replaced, in order, and only after it has acquired everything. A part that's moved out of the old case isn't released. The target is then active and whole, with the source's contents. Assigning a place to itself changes no value and no host.
+- **A swap** gives each place exactly what the other had, and neither makes nor loses a resource. Swapping twice restores both places.
 - A record, a choice or an array is copyable just when all the layouts in it are, and every copy of an uncopyable layout is refused.
 - A call is refused just when it's a misuse, and then it changes no value and no host. If it's your host that fails with a `Refusal`, that counts as a copy that fails.
-- A call stores, moves or returns exactly the bytes or the handle that it should, and changes nothing outside the places that it names. For `select`, that's the case's choice.
+- A call stores, moves or returns exactly the bytes or the handle that it should, and changes nothing outside the places that it names. For `select`, and an assignment that changes a case, that's the case's choice.
 - A part is `whole` just when all of its active fields and tags are initialized.
 - A layout has the parts that were described, and its fields and items don't overlap. A description is refused only if it repeats a name or is too large. `place`, `part` and `item` find just the part that's named, and fail only if there's none.
 - Describing a layout, deriving its plan and finding a part never panic, as long as memory lasts.
 
 The proofs stop here:
-- **Digests.** Layouts are compared by SHA-256. The claims about resources, moves, copies and being whole suppose that no two different layouts which get compared have the same digest. That a digest covers all of a description is only tested.
+- **Digests.** Layouts are compared by SHA-256. The claims about resources, moves, copies, assignments, swaps and being whole suppose that no two different layouts which get compared have the same digest. That a digest covers all of a description is only tested.
 - **Your host.** The claims say what it's asked to do. It has to do that, and acquire nothing in an operation that fails. Giving a value one handle twice counts as two resources.
 - **Panics.** The other claims are about calls that return or fail. In a value's calls and in listings, indexes and sums are checked at run time, and it's only tested that none panics. It's also only tested that no call loops forever. If your host panics, the values in use are lost without a cleanup.
 
-These are only tested too: which `Refusal` a misuse gets, `Value.scoped`, `FakeHost`, that plans are compact, and their listings. The compiler rejects a program that drops or duplicates a value, and test/misuse.sh tests that it does.
+These are only tested too: which `Refusal` a misuse gets, `Value.scoped`, `FakeHost`, that plans are compact, their listings, and that a call's time doesn't depend on the rest of its value. The compiler rejects a program that drops or duplicates a value, and test/misuse.sh tests that it does.
 
-The tests also compare each host call and each part with a plain model (tests/model.tests), on random layouts, calls and failures. test/large.stet runs a million rows, 100,000 fields and 20,000 levels of nesting.
+The tests also compare each host call and each part with a plain model (tests/model.tests), on random layouts, calls and failures. test/large.stet runs a million rows, 100,000 fields and 20,000 levels of nesting, and test/million_rows.stet swaps and assigns a million rows one at a time.
 
-To read the claims, start at core/value.stet. Their terms are in core/value_rules.stet, and core/memory.stet defines what a value owns, from its description alone. `stet prove` calls some claims empty or not built for the demo's, the benchmark's and the large run's hosts, which keep no history or never fail. They're proved in full for the host in proved.stet, which wraps any other.
+To read the claims, start at core/value.stet, core/value_assign.stet and core/value_swap.stet. Their terms are in core/value_rules.stet, and core/memory.stet defines what a value owns, from its description alone. `stet prove` calls some claims empty or not built for the demo's, the benchmark's and the large runs' hosts, which keep no history or never fail. They're proved in full for the host in proved.stet, which wraps any other.
 
 ## Speed
 These are from bench/main.stet, whose host only counts. Its row has 68 bytes and three resources, one of them in a choice.
@@ -95,7 +106,10 @@ These are from bench/main.stet, whose host only counts. Its row has 68 bytes and
 |-|-|
 | Move a row | 11 ns |
 | Copy a row and clean it up | 50 ns |
+| Swap two rows | 17 ns |
+| Assign a row by moving, within a value | 50 ns |
+| Assign a copy over a whole row | 75 ns |
 | Clone an array of a million rows and clean it up | 65 ms |
 | The same for a million counted handles | 4 ms |
 
-A value takes its layout's size, and at most one bit more for each plain field, resource and tag. A call also tests the tag of each choice that its place is inside.
+A value takes its layout's size, and at most one bit more for each plain field, resource and tag. A call also tests the tag of each choice that its place is inside. An assignment allocates its source's size while it runs, unless it's a move between two values. A swap allocates nothing.
