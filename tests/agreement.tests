@@ -96,6 +96,16 @@ fn World.fill(edit self, site: Site, edit rng: Rng) {
   }
 }
 
+// Changes whichever cases keep a part from being active.
+fn World.activate(edit self, site: Site, sites: [Site]) {
+  way = sites.filter(outer => site.trail.starts_with(outer.trail))
+  for depth in 1..way.size {
+    if @model.status(way[depth].trail) != :inactive { continue }
+    @clear(way[depth - 1])
+    @select(way[depth])
+  }
+}
+
 // Makes calls on a part, whether or not it's the kind of part that they're for.
 fn World.probe(edit self, site: Site, edit rng: Rng) {
   @select(site)
@@ -313,15 +323,15 @@ fn World.take_overwriting_turn(edit self, sites: [Site], edit rng: Rng) {
   var target = pick(sites, edit rng), scope: Trail = []
   choices = sites.filter(site => site.kind is :choice(cases) and not cases.is_empty())
   if rng.below(2) == 0 and rng.choice(choices) is some(choice) {
-    @fill(choice, edit rng)
+    @activate(choice, sites)
+    if rng.below(2) == 0 { @fill(choice, edit rng) }
     target = choice.part(rng.below(choice.kind.parts().size))
     if rng.below(2) == 0 { scope = choice.trail }
   }
 
   alike = sites.filter(site => site.kind == target.kind and site.trail.starts_with(scope))
-  active = alike.filter(site => @model.status(site.trail) != :inactive)
-  likely = if active.is_empty() or rng.below(10) == 0 { alike } else { active }
-  source = pick(if rng.below(20) == 0 { sites } else { likely[..] }, edit rng)
+  source = pick(if rng.below(20) == 0 { sites } else { alike[..] }, edit rng)
+  if rng.below(10) > 0 { @activate(source, sites) }
   if rng.below(2) == 0 { @fill(target, edit rng) }
   if rng.below(4) > 0 { @fill(source, edit rng) }
 
