@@ -13,6 +13,8 @@ None.
 7. An assignment that fails leaves its target, its source, every selected case and all reference counts exactly as they were, and frees only the buffers that it made.
 8. An assignment that succeeds releases exactly what it replaced, once each, and only after it has acquired everything.
 9. A swap acquires and releases nothing, and swapping twice restores both places.
+10. When an assignment to a range succeeds, each item in the range is whole and has the source's contents, with its own buffers and its own reference for each handle.
+11. An assignment to a range leaves its source, and everything outside the range, as they were.
 
 ## Other rules
 - The package keeps a value's bytes, packed, with no C alignment. Plans can't be run on the host's own memory.
@@ -26,6 +28,9 @@ None.
 - Only `write`, an assignment and a swap overwrite. A plain copy or move, `put_handle` and `select` need an empty place.
 - An assignment may select a case of an empty choice too, and then releases nothing.
 - An assignment with several faults is refused for the first of these, as a copy is: an uncopyable source, different layouts, its source's place, its target's place. A swap checks the layouts, then its second place as if that were a move's source, and then its first.
+- A range is one assignment under rules 7 and 8. Every item's copy is made before anything is released, and if the host fails, no item changes.
+- An assignment to a range is refused first for a place that isn't an array, then for its range, and then in the same order as other assignments.
+- An assignment to a range never selects the array's case, even in an empty choice.
 - A move empties its source, even if that's plain, unless it assigns a place to itself.
 - Swapping a case swaps what's in it, and leaves it selected. To swap which case is selected, swap the choices.
 - Moving everything out of a case leaves the case selected, so its choice is partial until it's refilled or cleared.
