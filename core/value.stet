@@ -4,7 +4,8 @@
 // when none is. For that, selecting a case also sets the flags that only longer cases would use.
 // The bytes of an empty part mean nothing, and may still hold handles that it no longer owns.
 
-part value_assign, value_rules, value_swap, proofs/value, proofs/value_assign, proofs/value_swap
+part value_assign, value_range, value_rules, value_swap
+part proofs/value, proofs/value_assign, proofs/value_swap
 
 import ./flags { Flags }
 import ./history { History, Reference, grows_by }
@@ -39,6 +40,8 @@ pub table Refusal | reason: Str {
   not_case        | "the place isn't a case of a choice"
   wrong_layout    | "the two places have different layouts"
   wrong_size      | "the bytes aren't the size of the place"
+  not_array       | "the place isn't an array"
+  out_of_range    | "the start or the end is out of range"
 }
 
 Refusal is Shown {

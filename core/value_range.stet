@@ -1,0 +1,70 @@
+// Assignments of one source to a range of an array's items, each of which may be whole, partial or
+// empty.
+
+part of value
+
+// Gives each item from `start` up to `end` its own copy of a whole part of `source`. It makes all
+// the copies, and only then releases what they replace. If the host fails, what the copies had
+// acquired is released, and this value is as it was.
+pub fn Value.assign_range_from<H: Host>(
+  edit self,
+  array: Place,
+  start: Int,
+  end: Int,
+  source: Value,
+  part: Place,
+  edit host: H,
+) fails Refusal | H.Failure {
+  check_range_assignment(self, array, start, end, source, part)
+
+  // An array may have 2^56 items that have no bytes, so those can't be visited.
+  if start == end or part.layout.size() == 0 { return }
+  copies = source.copy_out_many(part, end - start, edit host)
+  @overwrite_items(array, start, end, copies, edit host)
+}
+
+fn check_range_assignment(
+  receiver: Value,
+  array: Place,
+  start: Int,
+  end: Int,
+  source: Value,
+  part: Place,
+) fails Refusal {
+  :array(item, count) = array.layout.shape.form else fail :not_array
+  if not 0 <= start <= end <= count { fail :out_of_range }
+  if not part.layout.is_copyable() { fail :uncopyable }
+  if not item.is_same(part.layout) { fail :wrong_layout }
+  source.check_whole(part)
+  receiver.check_active(array)
+}
+
+// Like `copy_out`, for `count` copies in a row. They're acquired as one array, so that a failure
+// releases the earlier ones too, and in order.
+fn Value.copy_out_many<H: Host>(self, part: Place, count: Size, edit host: H) -> List<u8>
+    fails H.Failure {
+  batch = Layout.array(part.layout, count) catch _ { panic("a range is no larger than its array") }
+  originals = @bytes[part.at..part.end()].repeat(count)
+  var copies = copy originals
+  run.acquire_all(batch, originals, edit copies, edit host)
+  copies
+}
+
+// Releases what these items still own, and makes them whole, with these bytes.
+fn Value.overwrite_items<H: Host>(
+  edit self,
+  array: Place,
+  start: Size,
+  end: Size,
+  contents: [u8],
+  edit host: H,
+) {
+  :array(item, _) = array.layout.shape.form else panic("only an array has items")
+  (size, flag_count) = (item.size(), item.shape.flag_count)
+  for i in start..end {
+    run.clean_up(item, array.at + i * size, array.flag + i * flag_count, @bytes, @flags, edit host)
+  }
+
+  @bytes[array.at + start * size..array.at + end * size].copy_from(contents)
+  @flags.fill(array.flag + start * flag_count, array.flag + end * flag_count, true)
+}
