@@ -23,6 +23,29 @@ pub fn Value.assign_range_from<H: Host>(
   @overwrite_items(array, start, end, copies, edit host)
 }
 
+// Like `assign_range_from`, between two places of one value. If the part is an item in the range,
+// that item stays as it is.
+pub fn Value.assign_range_within<H: Host>(
+  edit self,
+  array: Place,
+  start: Int,
+  end: Int,
+  part: Place,
+  edit host: H,
+) fails Refusal | H.Failure {
+  check_range_assignment(self, array, start, end, self, part)
+  size = part.layout.size()
+  if start == end or size == 0 { return }
+
+  // An active part that has an item's layout only starts inside the array if it's an item.
+  index = (part.at - array.at).floor_div(size)
+  (stop, resume) = if start <= index < end { (index, index + 1) } else { (end, end) }
+  copies = @copy_out_many(part, (stop - start) + (end - resume), edit host)
+  split = (stop - start) * size
+  @overwrite_items(array, start, stop, copies[..split], edit host)
+  @overwrite_items(array, resume, end, copies[split..], edit host)
+}
+
 fn check_range_assignment(
   receiver: Value,
   array: Place,

@@ -119,11 +119,61 @@ test "items that are choices get the source's case" {
   })
 }
 
+test "a source that's in the range stays as it is" {
+  with_arrays([], (edit value, edit _, edit host) => {
+    give_row(edit value, "a.1", (1, 10, 20), edit host)
+    value.assign_range_within(at("a"), 0, 4, at("a.1"), edit host)
+    expect new_calls(edit host) == List.filled(3, "clone_buffer 10, retain 20").join(", ")
+    value.assign_range_within(at("a"), 1, 2, at("a.1"), edit host)
+    expect host.calls.is_empty()
+    expect List.filled_by(4, i => row_at(value, "a.{i}"))
+      == [(1, 100, 20), (1, 10, 20), (1, 101, 20), (1, 102, 20)]
+  })
+}
+
+test "the items on both sides of the source change together, or not at all" {
+  with_arrays([], (edit value, edit _, edit host) => {
+    for i in 0..3 {
+      give_row(edit value, "a.{i}", (1, u64(12 + i), u64(22 + i)), edit host)
+    }
+
+    host.budget = 3
+    expect value.assign_range_within(at("a"), 0, 3, at("a.1"), edit host) fails Exhausted {}
+    expect host.calls[4..] == ["free_buffer 100", "release 23", "free_buffer 101"]
+    expect List.filled_by(3, i => row_at(value, "a.{i}")) == [(1, 12, 22), (1, 13, 23), (1, 14, 24)]
+
+    host.budget = none
+    host.calls.clear()
+    value.assign_range_within(at("a"), 0, 3, at("a.1"), edit host)
+    expect host.calls[..4] == ["clone_buffer 13", "retain 23", "clone_buffer 13", "retain 23"]
+    expect host.calls[4..] == ["free_buffer 12", "release 22", "free_buffer 14", "release 24"]
+  })
+}
+
+test "a source that's next to the range isn't in it" {
+  (source, start) = each(("x", 0), ("a.0", 1), ("a.3", 1), ("y", 2))
+  with_arrays([], (edit value, edit _, edit host) => {
+    give_row(edit value, source, (1, 10, 20), edit host)
+    value.assign_range_within(at("a"), start, start + 2, at(source), edit host)
+    expect row_at(value, "a.{start}") == (1, 100, 20) and row_at(value, source) == (1, 10, 20)
+    expect row_at(value, "a.{start + 1}") == (1, 101, 20)
+  })
+}
+
+test "the same item of another value isn't in the range" {
+  with_arrays([], (edit value, edit other, edit host) => {
+    give_row(edit other, "a.1", (1, 10, 20), edit host)
+    value.assign_range_from(at("a"), 1, 2, other, at("a.1"), edit host)
+    expect row_at(value, "a.1") == (1, 100, 20)
+  })
+}
+
 test "a range with no bytes changes nothing, however many items it has" {
   with_arrays([], (edit value, edit other, edit host) => {
     value.assign_range_from(at("a"), 2, 2, other, at("y"), edit host)
     value.assign_range_from(at("a"), 4, 4, other, at("y"), edit host)
     value.assign_range_from(at("units"), 0, most_items, other, at("units.7"), edit host)
+    value.assign_range_within(at("units"), 0, most_items, at("units.7"), edit host)
     expect host.calls.is_empty() and value.status(at("")) == :empty
   })
 }
@@ -167,6 +217,8 @@ test "a misused range is refused, even if it's empty" {
     give_row(edit value, "e.one", (3, 12, 22), edit host)
     for (array, start, end, part, refusal) in misuses() {
       expect refusal_of(() => value.assign_range_from(array, start, end, other, part, edit host))
+        == refusal
+      expect refusal_of(() => other.assign_range_within(array, start, end, part, edit host))
         == refusal
     }
 
