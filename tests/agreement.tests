@@ -208,6 +208,22 @@ fn World.assign_copy(edit self, target: Site, source: Site) {
   if ending != :done { expect @host.live == before }
 }
 
+fn World.assign_range(edit self, array: Site, start: Int, end: Int, source: Site) {
+  (to, from) = (array.trail[0], source.trail[0])
+  before = copy @host.live
+  ending = outcome(() => if to == from {
+    @values[to].assign_range_within(array.place, start, end, source.place, edit @host)
+  } else {
+    @values.edit_two(to, from, (receiver, giver) => {
+      receiver.assign_range_from(array.place, start, end, giver, source.place, edit @host)
+    })
+  })
+
+  expect ending
+    == outcome(() => @model.assign_range(array.trail, start, end, source.trail, edit @model_host))
+  if ending != :done { expect @host.live == before }
+}
+
 fn World.assign_move(edit self, target: Site, source: Site) {
   (to, from) = (target.trail[0], source.trail[0])
   ending = outcome(() => if to == from {
@@ -342,6 +358,24 @@ fn World.take_overwriting_turn(edit self, sites: [Site], edit rng: Rng) {
   }
 }
 
+// Assigns to a range, whose source is often one of the array's own items.
+fn World.take_range_turn(edit self, sites: [Site], edit rng: Rng) {
+  arrays = sites.filter(site => site.kind is :array(_, _))
+  array = pick(if rng.below(20) == 0 { sites } else { arrays[..] }, edit rng)
+  items = array.kind.parts()
+  scope: Trail = if rng.below(2) == 0 { array.trail } else { [] }
+  alike = sites.filter(site => items.has(site.kind) and site.trail.starts_with(scope))
+  source = pick(if alike.is_empty() or rng.below(20) == 0 { sites } else { alike[..] }, edit rng)
+  if rng.below(10) > 0 { @activate(array, sites) }
+  if rng.below(10) > 0 { @activate(source, sites) }
+  if rng.below(2) == 0 { @fill(array, edit rng) }
+  if rng.below(4) > 0 { @fill(source, edit rng) }
+
+  start = if rng.below(3) > 0 { 0 } else { rng.below(items.size + 3) - 1 }
+  end = if rng.below(3) > 0 { items.size } else { rng.below(items.size + 3) - 1 }
+  @assign_range(array, start, end, source)
+}
+
 fn run_world(seed: u64) {
   var rng = random.new(seed)
   item = random_kind(edit rng, 3, may_be_uncopyable: rng.below(4) == 0)
@@ -365,6 +399,8 @@ fn run_world(seed: u64) {
     world.take_turn(sites, edit rng) catch problem { panic("a turn failed: {problem}") }
     world.check(sites) catch problem { panic("a check failed: {problem}") }
     world.take_overwriting_turn(sites, edit rng) catch problem { panic("a turn failed: {problem}") }
+    world.check(sites) catch problem { panic("a check failed: {problem}") }
+    world.take_range_turn(sites, edit rng) catch problem { panic("a turn failed: {problem}") }
     world.check(sites) catch problem { panic("a check failed: {problem}") }
   }
 

@@ -150,6 +150,39 @@ pub fn Model.assign_copy(edit self, target: Trail, source: Trail, edit host: Fak
   @put_in(target, spare)
 }
 
+pub fn Model.assign_range(
+  edit self,
+  array: Trail,
+  start: Int,
+  end: Int,
+  source: Trail,
+  edit host: FakeHost,
+) {
+  :array(item, count) = @root.at(array) else fail Refusal.not_array
+  if start < 0 or start > end or end > count { fail Refusal.out_of_range }
+  if @root.at(source).has_uncopyable() { fail Refusal.uncopyable }
+  if @root.at(source) != item { fail Refusal.wrong_layout }
+  if not @is_active(source) { fail Refusal.inactive }
+  if not @is_whole(source) { fail Refusal.not_whole }
+  if not @is_active(array) { fail Refusal.inactive }
+
+  targets = List.filled_by(end - start, i => start + i).filter(i => array + [i] != source)
+  var spare = Model { root: @root.at(array) }
+  for i in targets {
+    for key in @inside(source) {
+      spare.cells[[i] + key[source.size..]] = acquire(@cells[key], edit host) catch problem {
+        spare.clear([], edit host)
+        fail problem
+      }
+    }
+  }
+
+  for i in targets {
+    @clear(array + [i], edit host)
+    @put_in(array + [i], spare.take_out([i]))
+  }
+}
+
 pub fn Model.assign_move(edit self, target: Trail, source: Trail, edit host: FakeHost) {
   replaced = @replaced_by(target, source)
   if target == source { return }
