@@ -91,6 +91,15 @@ fn time_many(
   Value.scoped(layout, edit counter, (edit value, edit host) => {
     time("find and fill one of the {name}", rows, i => fill(edit value, whole.item(i), edit host))
     time("clone and clean up a million {name}", 20, _ => value.clone(edit host).clean_up(edit host))
+
+    first = whole.item(0)
+    time("assign to a range of seven {name}", rows, _ => {
+      value.assign_range_within(whole, 2, 9, first, edit host)
+    })
+
+    time("assign to a range of a million {name}", 20, _ => {
+      value.assign_range_within(whole, 0, rows, first, edit host)
+    })
   })
 }
 

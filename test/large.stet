@@ -41,7 +41,7 @@ Counts is Host {
 }
 
 // Fills a value, fails a copy at its last resource, makes a good one, assigns and swaps between the
-// two, and cleans up both.
+// two, assigns to a range, and cleans them all up.
 fn exercise<E>(layout: Layout, fill: fn(edit Value, edit Counts) fails E) {
   var counts = Counts {}
   Value.scoped(layout, edit counts, (edit value, edit host) => {
@@ -60,6 +60,7 @@ fn exercise<E>(layout: Layout, fill: fn(edit Value, edit Counts) fails E) {
     if host.counts.sum() != 2 * resources { panic("a copy missed a resource") }
     assign_and_swap(edit value, edit twin, edit host) catch _ { panic("a valid call failed") }
     twin.clean_up(edit host)
+    assign_to_range(value, edit host)
   })
 
   if counts.counts.any(count => count != 0) { panic("a resource was leaked") }
@@ -84,6 +85,23 @@ fn assign_and_swap(edit value: Value, edit twin: Value, edit host: Counts) {
   value.swap_with(whole, edit twin, whole)
   if host.counts.sum() != resources { panic("an assignment missed a resource") }
   if value.status(whole) != :whole or twin.status(whole) != :empty { panic("a swap missed a part") }
+}
+
+// Assigns the whole of `source` to both items of an array, and then fails to at the last resource.
+fn assign_to_range(source: Value, edit counts: Counts) {
+  (whole, pair) = (source.layout.place(), Layout.array(source.layout, 2).place())
+  resources = counts.counts.sum()
+  counts.budget = 4 * resources - 1
+  Value.scoped(pair.layout, edit counts, (edit value, edit host) => {
+    value.assign_range_from(pair, 0, 2, source, whole, edit host)
+    var has_failed = false
+    value.assign_range_from(pair, 0, 2, source, whole, edit host) catch Exhausted {} {
+      has_failed = true
+    }
+
+    if not has_failed { panic("the second range should have failed") }
+    if host.counts.sum() != 3 * resources { panic("a range missed a resource") }
+  })
 }
 
 fn many_rows(count: Size) {

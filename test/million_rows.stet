@@ -1,5 +1,5 @@
 // Swaps and assigns single rows of an array of a million. If a call took time for the rest of its
-// value, this would take hours.
+// value, this would take hours. It also assigns one row to all of them.
 
 import cleanup_plans { Host, Layout, Place, Value }
 
@@ -23,6 +23,27 @@ Tally is Host {
 fn row_at(value: Value, row: Place) -> (u32, u64, u64) {
   id = value.read(row.part("id")).load_le32(0)
   (id, value.handle(row.part("name")), value.handle(row.part("owner")))
+}
+
+fn assign_ranges(edit value: Value, edit source: Value, edit host: Tally) {
+  (rows, row) = (value.layout.place(), source.layout.place())
+  source.write(row.part("id"), u32(2).le_bytes())
+  source.put_handle(row.part("name"), 11)
+  source.put_handle(row.part("owner"), 21)
+
+  start = Clock.monotonic()
+  value.assign_range_from(rows, 0, count, source, row, edit host)
+  Console.print("assigned a million rows in {Clock.monotonic() - start}")
+  if host != (Tally { clones: count, retains: count }) { panic("the range made the wrong calls") }
+  if value.status(rows) != :whole { panic("the range missed a part") }
+  if row_at(value, rows.item(count - 1)) != (2, 1_000_099, 21) { panic("the last row is wrong") }
+
+  for i in 0..count by 10 {
+    value.assign_range_within(rows, i, i + 3, rows.item(i + 1), edit host)
+  }
+
+  copied = Tally { clones: 1_200_000, retains: 1_200_000, frees: 200_000, releases: 200_000 }
+  if host != copied { panic("the short ranges made the wrong calls") }
 }
 
 fn main() {
@@ -54,5 +75,12 @@ fn main() {
     moved = Tally { ..copied, frees: 2 * 999_999, releases: 2 * 999_999 }
     if host != moved { panic("the moves made the wrong calls") }
     if row_at(value, first) != (999_999, 1_000_098, 20) { panic("row 0 isn't the last copy") }
+  })
+
+  tally = Tally {}
+  Value.scoped(rows.layout, edit tally, (edit value, edit outer_host) => {
+    Value.scoped(row, edit outer_host, (edit source, edit host) => {
+      assign_ranges(edit value, edit source, edit host)
+    })
   })
 }
