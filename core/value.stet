@@ -5,11 +5,12 @@
 // The bytes of an empty part mean nothing, and may still hold handles that it no longer owns.
 
 part value_assign, value_range, value_rules, value_swap
-part proofs/value, proofs/value_assign, proofs/value_swap
+part proofs/value, proofs/value_assign, proofs/value_range, proofs/value_swap
 
 import ./flags { Flags }
 import ./history { History, Reference, grows_by }
 import ./host { Host }
+import ./items { Items }
 import ./layout { Layout }
 import ./memory { Memory }
 import ./place { Condition, Place, condition_is_right, is_met }

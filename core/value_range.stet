@@ -82,12 +82,28 @@ fn Value.overwrite_items<H: Host>(
   contents: [u8],
   edit host: H,
 ) {
+  spec can_judge = (old self).can_judge(array) and (old self).has_range(array, start, end)
+  claim if can_judge {
+    given = items.of_bytes(items.item_layout(array.layout), contents, end - start)
+    released = (old self).items(array, start, end).references()
+    @has_stored_items(old self, array, start, end, given)
+      and grows_by((old host).history(), host.history(), History { released })
+  }
+
+  proof if can_judge { place_is_inside(self, array) }
   :array(item, _) = array.layout.shape.form else panic("only an array has items")
   (size, flag_count) = (item.size(), item.shape.flag_count)
   for i in start..end {
+    invariant if can_judge {
+      grows_by((old host).history(), host.history(), History {
+        released: @items(array, start, i).references(),
+      })
+    }
+
     run.clean_up(item, array.at + i * size, array.flag + i * flag_count, @bytes, @flags, edit host)
   }
 
   @bytes[array.at + start * size..array.at + end * size].copy_from(contents)
   @flags.fill(array.flag + start * flag_count, array.flag + end * flag_count, true)
+  proof if can_judge { items_are_overwritten(old self, self, array, start, end) }
 }

@@ -9,6 +9,10 @@ spec fn Value.view(self, place: Place) -> View {
   View { memory: @memory(), layout: place.layout, at: place.at, flag: place.flag }
 }
 
+spec fn Value.items(self, array: Place, start: Int, end: Int) -> Items {
+  items.of(@view(array), start, end)
+}
+
 spec fn Value.holds_all(self, place: Place) -> Bool {
   every flag in place.flag..place.end_flag() { @flags.is_set(flag) }
 }
@@ -58,6 +62,10 @@ spec fn can_assign(receiver: Value, target: Place, source: Value, part: Place) -
   target.layout.shape.digest == part.layout.shape.digest
     and source.has_whole(part)
     and receiver.can_overwrite(target)
+}
+
+spec fn Value.has_range(self, array: Place, start: Int, end: Int) -> Bool {
+  @is_active(array) and items.is_range_of(array.layout, start, end)
 }
 
 spec fn can_swap(value: Value, place: Place, other: Value, other_place: Place) -> Bool {
@@ -139,6 +147,23 @@ spec fn Value.has_assigned_copy(
     and @view(target).is_copy_of(original)
     and @has_traded(before, released, acquired)
     and grows_by(was, now, calls)
+}
+
+// The array is still active, and its range has just what `given` had. Nothing else has changed.
+spec fn Value.has_stored_items(
+  self,
+  before: Value,
+  array: Place,
+  start: Int,
+  end: Int,
+  given: Items,
+) -> Bool {
+  (was, now) = (before.items(array, start, end), @items(array, start, end))
+  @is_active(array)
+    and now.are_same_as(given)
+    and @flags.room() == before.flags.room()
+    and items.changes_only(was, @memory(), @flags.room())
+    and if now.are_sound() { @has_traded(before, was.references(), now.references()) }
 }
 
 // The place is still active, and has just what `given` had. Nothing else has changed.
