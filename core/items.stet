@@ -5,6 +5,7 @@ part proofs/items
 import ./history { Reference }
 import ./layout { Layout }
 import ./memory { Memory }
+import ./run
 import ./view { View }
 
 // `first` is the array's item 0, wherever the range starts.

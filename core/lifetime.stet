@@ -2,6 +2,7 @@
 
 import ./history { History, Reference, one_copy, one_release }
 import ./host { Host }
+import ./items
 import ./layout { Layout, Resource }
 import ./place { Place }
 import ./plan
@@ -21,6 +22,7 @@ pub type Operation =
   | assign_copy_within
   | assign_move_from
   | assign_move_within
+  | assign_range_from(Int, Int)
   | swap_with
   | swap_within
   | clone
@@ -90,6 +92,9 @@ spec fn Call.is_told_from(self, layout: Layout) -> Bool {
     and not collide(@target.site.root(), layout)
     and not collide(@part.site.root(), layout)
     and not collide(@target.layout, @part.layout)
+    and if @operation is :assign_range_from(_, _) {
+      not collide(items.item_layout(@target.layout), @part.layout)
+    }
 }
 
 // The two values own all that has become outstanding since `start`.
@@ -153,6 +158,8 @@ fn make_call<H: Host>(
       :assign_copy_within => first.assign_copy_within(target, part, edit host)
       :assign_move_from => first.assign_move_from(target, edit second, part, edit host)
       :assign_move_within => first.assign_move_within(target, part, edit host)
+      :assign_range_from(from, to) =>
+        first.assign_range_from(target, from, to, second, part, edit host)
       :swap_with => first.swap_with(target, edit second, part)
       :swap_within => first.swap_within(target, part)
       :clone => {

@@ -15,12 +15,36 @@ pub fn Value.assign_range_from<H: Host>(
   part: Place,
   edit host: H,
 ) fails Refusal | H.Failure {
+  spec can_judge = can_judge_range(old self, array, source, part)
+  claim if fails or start == end { identical(self, old self) }
+  claim if (fails Refusal(_)) or start == end { identical(host, old host) }
+  claim (fails Refusal(_)) == not can_assign_range(old self, array, start, end, source, part)
+  claim if can_judge {
+    (was, now) = ((old host).history(), host.history())
+    if succeeds {
+      @has_assigned_range(old self, array, start, end, none, source.view(part), was, now)
+    } else {
+      history.is_undone(originals_for(start, end, none, source.view(part)), was, now)
+    }
+  }
+
   check_range_assignment(self, array, start, end, source, part)
+  proof if can_judge {
+    no_bytes_need_no_work(self, array, start, end, none, source, part, host.history())
+  }
 
   // An array may have 2^56 items that have no bytes, so those can't be visited.
   if start == end or part.layout.size() == 0 { return }
   copies = source.copy_out_many(part, end - start, edit host)
   @overwrite_items(array, start, end, copies, edit host)
+  proof if can_judge {
+    place_is_inside(source, part)
+    items.copies_are_stored(
+      @items(array, start, end),
+      items.of_bytes(part.layout, copies, end - start),
+      source.view(part),
+    )
+  }
 }
 
 // Like `assign_range_from`, between two places of one value. If the part is an item in the range,
@@ -54,6 +78,8 @@ fn check_range_assignment(
   source: Value,
   part: Place,
 ) fails Refusal {
+  claim succeeds == can_assign_range(receiver, array, start, end, source, part)
+
   :array(item, count) = array.layout.shape.form else fail :not_array
   if not 0 <= start <= end <= count { fail :out_of_range }
   if not part.layout.is_copyable() { fail :uncopyable }
@@ -66,10 +92,36 @@ fn check_range_assignment(
 // releases the earlier ones too, and in order.
 fn Value.copy_out_many<H: Host>(self, part: Place, count: Size, edit host: H) -> List<u8>
     fails H.Failure {
+  spec can_judge = @can_judge(part) and @has_whole(part)
+  claim if can_judge {
+    (was, now) = ((old host).history(), host.history())
+    copied = @view(part).references().repeat(count)
+    if succeeds {
+      twins = items.of_bytes(part.layout, result, count)
+      twins.are_copies_of(@view(part))
+        and grows_by(was, now, History { copied, acquired: twins.references() })
+    } else {
+      history.is_undone(copied, was, now)
+    }
+  }
+
   batch = Layout.array(part.layout, count) catch _ { panic("a range is no larger than its array") }
   originals = @bytes[part.at..part.end()].repeat(count)
+  proof if can_judge {
+    place_is_inside(self, part)
+    items.references_repeat(view.of_bytes(batch, originals), @view(part))
+  }
+
   var copies = copy originals
   run.acquire_all(batch, originals, edit copies, edit host)
+  proof if can_judge {
+    items.each_item_is_copied(
+      view.of_bytes(batch, copies),
+      view.of_bytes(batch, originals),
+      @view(part),
+    )
+  }
+
   copies
 }
 

@@ -68,6 +68,20 @@ spec fn Value.has_range(self, array: Place, start: Int, end: Int) -> Bool {
   @is_active(array) and items.is_range_of(array.layout, start, end)
 }
 
+spec fn can_assign_range(
+  receiver: Value,
+  array: Place,
+  start: Int,
+  end: Int,
+  source: Value,
+  part: Place,
+) -> Bool {
+  receiver.has_range(array, start, end)
+    and items.item_layout(array.layout).shape.digest == part.layout.shape.digest
+    and part.layout.shape.is_copyable
+    and source.has_whole(part)
+}
+
 spec fn can_swap(value: Value, place: Place, other: Value, other_place: Place) -> Bool {
   place.layout.shape.digest == other_place.layout.shape.digest
     and value.is_active(place)
@@ -166,6 +180,35 @@ spec fn Value.has_stored_items(
     and if now.are_sound() { @has_traded(before, was.references(), now.references()) }
 }
 
+// Each item in the range is a whole copy of the original, and nothing else has changed. For each
+// but the one that's `kept`, the host copied the original's resources, which that item now owns.
+// Only then did it release just what those items had owned.
+spec fn Value.has_assigned_range(
+  self,
+  before: Value,
+  array: Place,
+  start: Int,
+  end: Int,
+  kept: Int?,
+  original: View,
+  was: History?,
+  now: History?,
+) -> Bool {
+  (replaced, range) = (before.items(array, start, end), @items(array, start, end))
+  (acquired, released) = (range.references_except(kept), replaced.references_except(kept))
+  copied = originals_for(start, end, kept, original)
+  @is_active(array)
+    and range.are_copies_of(original)
+    and items.changes_only(replaced, @memory(), @flags.room())
+    and @has_traded(before, released, acquired)
+    and grows_by(was, now, History { copied, acquired, released, early_releases: 0 })
+}
+
+// The original's resources, once for each item that needs a copy of them.
+spec fn originals_for(start: Int, end: Int, kept: Int?, original: View) -> [Reference] {
+  original.references().repeat(max(if kept is none { end - start } else { end - start - 1 }, 0))
+}
+
 // The place is still active, and has just what `given` had. Nothing else has changed.
 spec fn Value.has_received(self, before: Value, place: Place, given: View) -> Bool {
   @is_active(place)
@@ -221,6 +264,12 @@ internal spec fn can_judge_transfer(
   part: Place,
 ) -> Bool {
   receiver.can_judge(target) and source.can_judge(part) and not collide(target.layout, part.layout)
+}
+
+spec fn can_judge_range(receiver: Value, array: Place, source: Value, part: Place) -> Bool {
+  receiver.can_judge(array)
+    and source.can_judge(part)
+    and not collide(items.item_layout(array.layout), part.layout)
 }
 
 internal spec fn collide(one: Layout, other: Layout) -> Bool {

@@ -158,3 +158,105 @@ internal proof fn array_follows(array: View, start: Int, end: Int, after: Memory
   same_own_same(of(changed, 0, start), of(array, 0, start))
   same_own_same(of(changed, end, count), of(array, end, count))
 }
+
+// Items that have no bytes are copies of their like already.
+internal proof fn nothing_is_copied(range: Items, original: View) {
+  require identical(range.first.layout, original.layout), original.layout.shape.size == 0
+  require range.fit(), original.fits()
+  claim range.are_copies_of(original) and range.references().size == 0
+  decreases range.count()
+
+  if range.count() > 0 {
+    nothing_is_copied(range.between(range.start, range.end - 1), original)
+    view.owns_nothing(range.item(range.end - 1))
+  }
+}
+
+proof fn repeats_are_same(bytes: [u8], count: Int, i: Int) {
+  require 0 <= i < count
+  claim 0 <= i * bytes.size and i * bytes.size + bytes.size <= bytes.repeat(count).size
+  claim every k in 0..bytes.size { bytes.repeat(count)[i * bytes.size + k] == bytes[k] }
+  decreases count
+
+  if i < count - 1 { repeats_are_same(bytes, count - 1, i) }
+}
+
+// The array is whole, and its bytes are a whole original's, once for each item.
+spec fn repeats(array: View, original: View) -> Bool {
+  array.layout.shape.form is :array(item, count)
+    and identical(item, original.layout)
+    and array.fits()
+    and original.fits()
+    and original.holds_all()
+    and identical(
+      array,
+      view.of_bytes(array.layout, original.memory.bytes[original.at..original.end()].repeat(count)),
+    )
+}
+
+proof fn item_repeats(array: View, original: View, i: Int) {
+  require repeats(array, original), 0 <= i < array.part_count()
+  claim array.part(i).is_same_as(original)
+
+  repeats_are_same(original.memory.bytes[original.at..original.end()], array.part_count(), i)
+}
+
+proof fn first_repeat(array: View, original: View, n: Int) {
+  require repeats(array, original), 0 <= n <= array.part_count()
+  claim of(array, 0, n).references() == original.references().repeat(n)
+  decreases n
+
+  if n > 0 {
+    first_repeat(array, original, n - 1)
+    item_repeats(array, original, n - 1)
+    prove identical(array.part(n - 1), of(array, 0, n).item(n - 1))
+    view.same_owns_same(array.part(n - 1), original)
+  }
+}
+
+internal proof fn references_repeat(array: View, original: View) {
+  require repeats(array, original)
+  claim array.references() == original.references().repeat(array.part_count())
+
+  array_owns_its_items(array, array.part_count())
+  first_repeat(array, original, array.part_count())
+}
+
+internal proof fn each_item_is_copied(twin: View, array: View, original: View) {
+  spec copies = of(twin, 0, array.part_count())
+
+  require repeats(array, original), twin.is_copy_of(array), twin.memory.flags is none
+
+  claim copies.are_copies_of(original) and copies.references() == twin.references()
+
+  array_owns_its_items(twin, copies.end)
+  prove every i in 0..copies.end { copies.item(i).is_copy_of(original) } by {
+    item_repeats(array, original, i)
+    view.part_is_copy(twin, array, i)
+    prove identical(copies.item(i), twin.part(i))
+    run.copy_is_anywhere(twin.part(i), array.part(i), twin.part(i), original, none, none)
+  }
+}
+
+// It doesn't matter where the copies are.
+internal proof fn copies_are_stored(stored: Items, copies: Items, original: View) {
+  require stored.are_same_as(copies), stored.count() >= 0
+  require copies.are_copies_of(original), original.is_sound()
+  claim stored.are_copies_of(original) and stored.are_sound()
+  claim stored.references() == copies.references()
+
+  same_own_same(stored, copies)
+  prove every i in stored.start..stored.end {
+    stored.item(i).holds_all() and stored.item(i).is_copy_of(original) and stored.item(i).is_sound()
+  } by {
+    item_is_same(stored, copies, i)
+    copy_is_stored(stored.item(i), copies.item(i - stored.start + copies.start), original)
+  }
+}
+
+proof fn copy_is_stored(stored: View, twin: View, original: View) {
+  require stored.is_same_as(twin), twin.holds_all(), twin.is_copy_of(original), original.is_sound()
+  claim stored.holds_all() and stored.is_copy_of(original) and stored.is_sound()
+
+  view.copy_is_alike(stored, original)
+}

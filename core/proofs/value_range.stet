@@ -19,3 +19,31 @@ proof fn items_are_overwritten(before: Value, after: Value, array: Place, start:
   site.change_is_local(array.site, before.memory(), after.memory())
   place_is_replaced(before, after, array)
 }
+
+proof fn no_bytes_need_no_work(
+  value: Value,
+  array: Place,
+  start: Int,
+  end: Int,
+  kept: Int?,
+  source: Value,
+  part: Place,
+  now: History?,
+) {
+  require can_judge_range(value, array, source, part)
+  require can_assign_range(value, array, start, end, source, part)
+  require if kept is some(i) { start <= i < end }
+  claim if start == end or part.layout.shape.size == 0 {
+    value.has_assigned_range(value, array, start, end, kept, source.view(part), now, now)
+  }
+
+  if part.layout.shape.size > 0 { return }
+  place_is_inside(value, array)
+  place_is_inside(source, part)
+  view.owns_nothing(source.view(part))
+  items.nothing_is_copied(value.items(array, start, end), source.view(part))
+  if kept is some(i) {
+    items.nothing_is_copied(value.items(array, start, i), source.view(part))
+    items.nothing_is_copied(value.items(array, i + 1, end), source.view(part))
+  }
+}

@@ -123,7 +123,7 @@ proof fn first_are_alike(twin: View, view: View, n: Int) {
   }
 }
 
-proof fn part_is_copy(twin: View, view: View, i: Int) {
+internal proof fn part_is_copy(twin: View, view: View, i: Int) {
   require twin.is_copy_of(view), view.has_part(i)
   claim twin.part(i).is_copy_of(view.part(i))
 
