@@ -23,6 +23,7 @@ pub type Operation =
   | assign_move_from
   | assign_move_within
   | assign_range_from(Int, Int)
+  | assign_range_within(Int, Int)
   | swap_with
   | swap_within
   | clone
@@ -92,7 +93,7 @@ spec fn Call.is_told_from(self, layout: Layout) -> Bool {
     and not collide(@target.site.root(), layout)
     and not collide(@part.site.root(), layout)
     and not collide(@target.layout, @part.layout)
-    and if @operation is :assign_range_from(_, _) {
+    and if @operation is :assign_range_from(_, _) | :assign_range_within(_, _) {
       not collide(items.item_layout(@target.layout), @part.layout)
     }
 }
@@ -160,6 +161,7 @@ fn make_call<H: Host>(
       :assign_move_within => first.assign_move_within(target, part, edit host)
       :assign_range_from(from, to) =>
         first.assign_range_from(target, from, to, second, part, edit host)
+      :assign_range_within(from, to) => first.assign_range_within(target, from, to, part, edit host)
       :swap_with => first.swap_with(target, edit second, part)
       :swap_within => first.swap_within(target, part)
       :clone => {

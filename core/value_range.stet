@@ -57,17 +57,50 @@ pub fn Value.assign_range_within<H: Host>(
   part: Place,
   edit host: H,
 ) fails Refusal | H.Failure {
+  spec can_judge = can_judge_range(old self, array, old self, part)
+  spec original = (old self).view(part)
+  spec kept = index_in_range(array, start, end, part)
+  claim if fails or start == end { identical(self, old self) }
+  claim if (fails Refusal(_)) or start == end { identical(host, old host) }
+  claim (fails Refusal(_)) == not can_assign_range(old self, array, start, end, old self, part)
+  claim if can_judge {
+    (was, now) = ((old host).history(), host.history())
+    if succeeds {
+      @has_assigned_range(old self, array, start, end, kept, original, was, now)
+    } else {
+      history.is_undone(originals_for(start, end, kept, original), was, now)
+    }
+  }
+
+  claim if can_judge and succeeds { @is_active(part) and @view(part).is_same_as(original) }
+
   check_range_assignment(self, array, start, end, self, part)
+  proof if can_judge {
+    place_is_inside(self, part)
+    no_bytes_need_no_work(self, array, start, end, kept, self, part, host.history())
+  }
+
   size = part.layout.size()
   if start == end or size == 0 { return }
 
   // An active part that has an item's layout only starts inside the array if it's an item.
   index = (part.at - array.at).floor_div(size)
   (stop, resume) = if start <= index < end { (index, index + 1) } else { (end, end) }
+  proof if can_judge { index_is_found(self, array, start, end, part, index) }
+  prove if can_judge { stop == (kept else end) }
   copies = @copy_out_many(part, (stop - start) + (end - resume), edit host)
   split = (stop - start) * size
   @overwrite_items(array, start, stop, copies[..split], edit host)
+  spec middle = self
   @overwrite_items(array, resume, end, copies[split..], edit host)
+  proof if can_judge {
+    earlier = items.of_bytes(part.layout, copies[..split], stop - start)
+    later = items.of_bytes(part.layout, copies[split..], end - resume)
+    items.copies_are_divided(copies, earlier.count(), later.count(), original)
+    items.copies_are_stored(middle.items(array, start, stop), earlier, original)
+    items.copies_are_stored(@items(array, resume, end), later, original)
+    sides_make_the_range(old self, middle, self, array, start, end, part)
+  }
 }
 
 fn check_range_assignment(

@@ -204,6 +204,12 @@ spec fn Value.has_assigned_range(
     and grows_by(was, now, History { copied, acquired, released, early_releases: 0 })
 }
 
+// Which item the part is, if it's one in this range of the array.
+spec fn index_in_range(array: Place, start: Int, end: Int, part: Place) -> Int? {
+  :inside(parent, i) = part.site else return none
+  if identical(parent, array.site) and start <= i < end { i } else { none }
+}
+
 // The original's resources, once for each item that needs a copy of them.
 spec fn originals_for(start: Int, end: Int, kept: Int?, original: View) -> [Reference] {
   original.references().repeat(max(if kept is none { end - start } else { end - start - 1 }, 0))

@@ -260,3 +260,25 @@ proof fn copy_is_stored(stored: View, twin: View, original: View) {
 
   view.copy_is_alike(stored, original)
 }
+
+internal proof fn copies_are_divided(bytes: [u8], count: Int, rest: Int, original: View) {
+  spec all = of_bytes(original.layout, bytes, count + rest)
+  spec cut = count * original.layout.shape.size
+
+  require 0 <= count, 0 <= rest, all.fit(), 0 <= cut <= bytes.size, all.are_copies_of(original)
+  require original.is_sound()
+
+  claim of_bytes(original.layout, bytes[..cut], count).are_copies_of(original)
+  claim of_bytes(original.layout, bytes[cut..], rest).are_copies_of(original)
+  claim all.references()
+    == of_bytes(original.layout, bytes[..cut], count).references()
+      + of_bytes(original.layout, bytes[cut..], rest).references()
+
+  range_splits(all, count)
+  copies_are_stored(of_bytes(original.layout, bytes[..cut], count), all.between(0, count), original)
+  copies_are_stored(
+    of_bytes(original.layout, bytes[cut..], rest),
+    all.between(count, all.end),
+    original,
+  )
+}
