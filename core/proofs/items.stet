@@ -5,9 +5,6 @@ part of items
 internal proof fn are_in_order(range: Items, i: Int, j: Int) {
   require i <= j
   claim range.at(i) <= range.at(j) and range.flag(i) <= range.flag(j)
-
-  mul_monotonic(i, j, range.first.layout.shape.size)
-  mul_monotonic(i, j, range.first.layout.shape.flag_count)
 }
 
 internal proof fn range_is_inside(array: View, start: Int, end: Int) {
@@ -17,10 +14,6 @@ internal proof fn range_is_inside(array: View, start: Int, end: Int) {
 
   claim array.at <= range.at(start) <= range.at(end) <= array.end()
   claim array.flag <= range.flag(start) <= range.flag(end) <= array.end_flag()
-
-  are_in_order(range, 0, start)
-  are_in_order(range, start, end)
-  are_in_order(range, end, array.part_count())
 }
 
 internal proof fn range_splits(range: Items, cut: Int) {
@@ -37,10 +30,7 @@ internal proof fn array_owns_its_items(array: View, n: Int) {
   claim array.memory.references(array.slots_of_first(n)) == of(array, 0, n).references()
   decreases n
 
-  if n > 0 {
-    array_owns_its_items(array, n - 1)
-    prove identical(array.part(n - 1), of(array, 0, n).item(n - 1))
-  }
+  if n > 0 { array_owns_its_items(array, n - 1) }
 }
 
 proof fn item_is_same(one: Items, other: Items, i: Int) {
@@ -51,23 +41,11 @@ proof fn item_is_same(one: Items, other: Items, i: Int) {
   claim one.item(i).is_same_as(other.item(j))
 
   are_in_order(one, one.start, i)
-  are_in_order(one, i + 1, one.end)
   are_in_order(other, other.start, j)
-  are_in_order(other, j + 1, other.end)
-  (bytes, flags) = (one.at(i) - one.at(one.start), one.flag(i) - one.flag(one.start))
-  prove other.at(j) == other.at(other.start) + bytes
-  prove other.flag(j) == other.flag(other.start) + flags
-  prove every k in 0..one.first.layout.shape.size {
-    one.item(i).byte(k) == other.item(j).byte(k)
-  } by {
-    prove one.item(one.start).byte(bytes + k) == other.item(other.start).byte(bytes + k)
-  }
 
-  prove every k in 0..one.first.layout.shape.flag_count {
-    one.item(i).mark(k) == other.item(j).mark(k)
-  } by {
-    prove one.item(one.start).mark(flags + k) == other.item(other.start).mark(flags + k)
-  }
+  // Each item also ends inside its range.
+  are_in_order(one, i + 1, one.end)
+  are_in_order(other, j + 1, other.end)
 }
 
 // A range that's stored, or left alone, owns what it did.
@@ -153,6 +131,8 @@ internal proof fn array_follows(array: View, start: Int, end: Int, after: Memory
   count = array.part_count()
   array_splits(array, start, end)
   array_splits(changed, start, end)
+
+  // The items on both sides of the range are as they were.
   neighbors_are_same(array, was, 0, start, after)
   neighbors_are_same(array, was, end, count, after)
   same_own_same(of(changed, 0, start), of(array, 0, start))
@@ -209,7 +189,6 @@ proof fn first_repeat(array: View, original: View, n: Int) {
   if n > 0 {
     first_repeat(array, original, n - 1)
     item_repeats(array, original, n - 1)
-    prove identical(array.part(n - 1), of(array, 0, n).item(n - 1))
     view.same_owns_same(array.part(n - 1), original)
   }
 }
@@ -233,7 +212,6 @@ internal proof fn each_item_is_copied(twin: View, array: View, original: View) {
   prove every i in 0..copies.end { copies.item(i).is_copy_of(original) } by {
     item_repeats(array, original, i)
     view.part_is_copy(twin, array, i)
-    prove identical(copies.item(i), twin.part(i))
     run.copy_is_anywhere(twin.part(i), array.part(i), twin.part(i), original, none, none)
   }
 }

@@ -17,7 +17,6 @@ proof fn items_are_overwritten(before: Value, after: Value, array: Place, start:
   items.range_is_inside(before.view(array), start, end)
   items.array_follows(before.view(array), start, end, after.memory())
   site.change_is_local(array.site, before.memory(), after.memory())
-  place_is_replaced(before, after, array)
 }
 
 proof fn no_bytes_need_no_work(
@@ -74,7 +73,6 @@ proof fn part_is_item_or_apart(value: Value, array: Place, start: Int, end: Int,
 
   if start < end {
     last = Site.inside(array.site, end - 1)
-    prove identical(last.view(value.memory()), range.item(end - 1))
     site.alike_are_apart(last, part.site, value.memory())
     part_is_item_or_apart(value, array, start, end - 1, part)
   }
@@ -90,12 +88,6 @@ proof fn index_is_found(value: Value, array: Place, start: Int, end: Int, part: 
     == if start <= index < end { index } else { end }
 
   part_is_item_or_apart(value, array, start, end, part)
-  if index_in_range(array, start, end, part) is some(i) {
-    if i != index { items.are_in_order(range, min(i, index) + 1, max(i, index)) }
-  } else if start <= index < end {
-    items.are_in_order(range, start, index)
-    items.are_in_order(range, index + 1, end)
-  }
 }
 
 // Only this range of the array has changed.
