@@ -94,12 +94,7 @@ pub fn Value.assign_range_within<H: Host>(
   spec middle = self
   @overwrite_items(array, resume, end, copies[split..], edit host)
   proof if can_judge {
-    earlier = items.of_bytes(part.layout, copies[..split], stop - start)
-    later = items.of_bytes(part.layout, copies[split..], end - resume)
-    items.copies_are_divided(copies, earlier.count(), later.count(), original)
-    items.copies_are_stored(middle.items(array, start, stop), earlier, original)
-    items.copies_are_stored(@items(array, resume, end), later, original)
-    sides_make_the_range(old self, middle, self, array, start, end, part)
+    sides_make_the_range(old self, middle, self, array, start, end, part, copies, split)
   }
 }
 
@@ -169,9 +164,8 @@ fn Value.overwrite_items<H: Host>(
 ) {
   spec can_judge = (old self).can_judge(array) and (old self).has_range(array, start, end)
   claim if can_judge {
-    given = items.of_bytes(items.item_layout(array.layout), contents, end - start)
     released = (old self).items(array, start, end).references()
-    @has_stored_items(old self, array, start, end, given)
+    @has_stored_items(old self, array, start, end, contents)
       and grows_by((old host).history(), host.history(), History { released })
   }
 

@@ -163,18 +163,19 @@ spec fn Value.has_assigned_copy(
     and grows_by(was, now, calls)
 }
 
-// The array is still active, and its range has just what `given` had. Nothing else has changed.
+// The array is still active, and its range is whole, with just these bytes. Nothing else has
+// changed.
 spec fn Value.has_stored_items(
   self,
   before: Value,
   array: Place,
   start: Int,
   end: Int,
-  given: Items,
+  contents: [u8],
 ) -> Bool {
   (was, now) = (before.items(array, start, end), @items(array, start, end))
   @is_active(array)
-    and now.are_same_as(given)
+    and now.are_same_as(items.of_bytes(items.item_layout(array.layout), contents, end - start))
     and @flags.room() == before.flags.room()
     and items.changes_only(was, @memory(), @flags.room())
     and if now.are_sound() { @has_traded(before, was.references(), now.references()) }

@@ -131,6 +131,8 @@ proof fn sides_make_the_range(
   start: Int,
   end: Int,
   part: Place,
+  copies: [u8],
+  split: Int,
 ) {
   spec kept = index_in_range(array, start, end, part)
   spec stop = kept else end
@@ -139,22 +141,40 @@ proof fn sides_make_the_range(
   spec earlier = middle.items(array, start, stop)
   spec later = after.items(array, resume, end)
   spec range = after.items(array, start, end)
+  spec released = before.items(array, start, end).references_except(kept)
+  spec twins = items.of_bytes(part.layout, copies, earlier.count() + later.count())
 
   require before.has_array_of(array, start, end, part)
   require before.holds_all(part), part.layout.shape.size > 0
-  require middle.is_sound(), middle.is_active(array), after.is_active(array)
-  require middle.differs_only_in(before, array, start, stop), earlier.are_copies_of(original)
-  require after.differs_only_in(middle, array, resume, end), later.are_copies_of(original)
-  require after.flags.room() == middle.flags.room()
+  require twins.fit(), twins.are_copies_of(original)
+  require split == twins.at(earlier.count()), 0 <= split <= copies.size
+  require identical(middle.layout, before.layout), identical(after.layout, before.layout)
+  require middle.has_stored_items(before, array, start, stop, copies[..split])
+  require if middle.is_sound() {
+    after.has_stored_items(middle, array, resume, end, copies[split..])
+  }
 
+  claim middle.is_sound()
   claim after.differs_only_in(before, array, start, end) and range.are_copies_of(original)
   claim after.is_active(part) and after.view(part).is_same_as(original)
-  claim range.references_except(kept) == earlier.references() + later.references()
-  claim before.items(array, start, end).references_except(kept)
+  claim range.references_except(kept) == twins.references()
+  claim after.has_traded(before, released, twins.references())
+  claim released
     == before.items(array, start, stop).references() + middle.items(array, resume, end).references()
 
   place_is_inside(before, array)
   place_is_inside(before, part)
+  items.copies_are_divided(copies, earlier.count(), later.count(), original)
+  items.copies_are_stored(
+    earlier,
+    items.of_bytes(part.layout, copies[..split], earlier.count()),
+    original,
+  )
+  items.copies_are_stored(
+    later,
+    items.of_bytes(part.layout, copies[split..], later.count()),
+    original,
+  )
   items.are_in_order(range, start, resume)
   items.are_in_order(range, stop, end)
   part_is_item_or_apart(before, array, start, end, part)
