@@ -65,6 +65,7 @@ A resource is a u64 handle, and `kind` is a number of yours that's passed to the
 | `move_from(target, source, part)`, `move_within(target, part)` | Moves a whole part to an empty place. |
 | `copy_from(target, source, part, host)`, `copy_within(target, part, host)`, `clone(host)` | Copies a whole part to an empty place, or the whole value to a new one. If the host fails, it releases what it acquired, and passes on the host's failure. |
 | `assign_copy_from(target, source, part, host)`, `assign_copy_within(target, part, host)` | Copies a whole part, and only then releases what the target still owned. If the host fails, it releases what it acquired, and passes on the host's failure with nothing changed. |
+| `assign_range_from(array, start, end, source, part, host)`, `assign_range_within(array, start, end, part, host)` | Gives each item from `start` up to, but not including, `end` its own copy of a whole part, and only then releases what those items still owned. If the host fails, it releases what it acquired, and passes on the host's failure with no item changed. |
 | `assign_move_from(target, source, part, host)`, `assign_move_within(target, part, host)` | Releases what the target still owned, and moves a whole part there. |
 | `swap_with(place, other, other_place)`, `swap_within(one, other)` | Exchanges two active places, with their selected cases and their empty parts. |
 | `clear(place, host)` | Releases what a place still owns, and leaves it empty. |
@@ -72,15 +73,18 @@ A resource is a u64 handle, and `kind` is a number of yours that's passed to the
 
 An assignment's target may be whole, partial or empty, and assigning a whole place to itself does nothing. The target may also be an inactive case of an active choice. That selects the case, and releases what the choice still owned. The source may be in the old case, so `e = Right(e.left.name)` is `value.assign_move_within(e.part("right"), e.part("left").part("name"), edit host)`.
 
+`rows[2..9] = blank` is `value.assign_range_within(rows, 2, 9, blank, edit host)`. If the source is an item in the range, that item stays as it is. The array has to be active, even if it's a case. A place that isn't an array is refused as `not_array`, and a range without 0 ≤ start ≤ end ≤ the number of items as `out_of_range`. An empty range does nothing, but a misuse is still refused.
+
 A misuse, such as a second move of one field, fails with a `Refusal`. Give your host's failures a type of their own, or you can't tell them from those. For your own tests, the package has a `FakeHost` that panics at a double release.
 
 ## What's proved, and what's only tested
 These are proved, for every layout and every host:
 - **Each resource is released exactly once.** A value owns what's in its initialized, active fields. Each call changes that by just what it puts, takes, moves, copies, replaces, swaps or clears. `clear` and `clean_up` release just what's owned, in order, with the right operation, kind and handle, so a moved or inactive field is never released. core/lifetime.stet adds these up for any series of calls on two values, misuses and failed copies included.
-- **A copy that fails** has cloned or retained only the first few of its source's resources, and after that has released just what it acquired. Its source is unchanged, and its target is still empty. If it was an assignment, no byte, empty part or selected case of either value has changed.
+- **A copy that fails** has cloned or retained only the first few of its source's resources, which a range goes through once for each copy, and after that has released just what it acquired. Its source is unchanged, and its target is still empty. If it was an assignment, no byte, empty part or selected case of either value has changed.
 - **A copy that succeeds** has cloned or retained each of its source's resources once, and owns what the host gave it. Its other bytes are the source's.
 - **An assignment that succeeds** has released just what it replaced, in order, and only after it has acquired everything. A part that's moved out of the old case isn't released. The target is then active and whole, with the source's contents. Assigning a place to itself changes no value and no host.
-- **A swap** gives each place exactly what the other had, and neither makes nor loses a resource. Swapping twice restores both places.
+- **An assignment to a range** leaves each item in it whole, with the source's contents. For each item but the source itself, in item order, the host has cloned or retained each of the source's resources once, and the items own just what that gave. The source, and everything outside the range, are as they were.
+ gives each place exactly what the other had, and neither makes nor loses a resource. Swapping twice restores both places.
 - A record, a choice or an array is copyable just when all the layouts in it are, and every copy of an uncopyable layout is refused.
 - A call is refused just when it's a misuse, and then it changes no value and no host. If it's your host that fails with a `Refusal`, that counts as a copy that fails.
 - A call stores, moves or returns exactly the bytes or the handle that it should, and changes nothing outside the places that it names. For `select`, and an assignment that changes a case, that's the case's choice.
@@ -95,9 +99,9 @@ The proofs stop here:
 
 These are only tested too: which `Refusal` a misuse gets, `Value.scoped`, `FakeHost`, that plans are compact, their listings, and that a call's time doesn't depend on the rest of its value. The compiler rejects a program that drops or duplicates a value, and test/misuse.sh tests that it does.
 
-The tests also compare each host call and each part with a plain model (tests/model.tests), on random layouts, calls and failures. test/large.stet runs a million rows, 100,000 fields and 20,000 levels of nesting, and test/million_rows.stet swaps and assigns a million rows one at a time.
+The tests also compare each host call and each part with a plain model (tests/model.tests), on random layouts, calls and failures. test/large.stet runs a million rows, 100,000 fields and 20,000 levels of nesting, and test/million_rows.stet swaps and assigns a million rows, one at a time and as one range.
 
-To read the claims, start at core/value.stet, core/value_assign.stet and core/value_swap.stet. Their terms are in core/value_rules.stet, and core/memory.stet defines what a value owns, from its description alone. `stet prove` calls some claims empty or not built for the demo's, the benchmark's and the large runs' hosts, which keep no history or never fail. They're proved in full for the host in proved.stet, which wraps any other.
+To read the claims, start at core/value.stet, core/value_assign.stet, core/value_range.stet and core/value_swap.stet. Their terms are in core/value_rules.stet, and core/memory.stet defines what a value owns, from its description alone. `stet prove` calls some claims empty or not built for the demo's, the benchmark's and the large runs' hosts, which keep no history or never fail. They're proved in full for the host in proved.stet, which wraps any other.
 
 ## Speed
 These are from bench/main.stet, whose host only counts. Its row has 68 bytes and three resources, one of them in a choice.
@@ -113,3 +117,5 @@ These are from bench/main.stet, whose host only counts. Its row has 68 bytes and
 | The same for a million counted handles | 4 ms |
 
 A value takes its layout's size, and at most one bit more for each plain field, resource and tag. A call also tests the tag of each choice that its place is inside. An assignment allocates its source's size while it runs, unless it's a move between two values. A swap allocates nothing.
+
+An assignment to a range allocates twice the range's size while it runs. For seven rows, it takes about as long as a call for each. For a million rows of 20 bytes, it takes about a third less.
