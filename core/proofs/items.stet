@@ -40,6 +40,7 @@ proof fn item_is_same(one: Items, other: Items, i: Int) {
 
   claim one.item(i).is_same_as(other.item(j))
 
+  // Each item starts inside its range.
   are_in_order(one, one.start, i)
   are_in_order(other, other.start, j)
 
