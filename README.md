@@ -118,4 +118,4 @@ These are from bench/main.stet, whose host only counts. Its row has 68 bytes and
 
 A value takes its layout's size, and at most one bit more for each plain field, resource and tag. A call also tests the tag of each choice that its place is inside. An assignment allocates its source's size while it runs, unless it's a move between two values. A swap allocates nothing.
 
-An assignment to a range allocates twice the range's size while it runs. For seven rows, it takes about as long as a call for each. For a million rows of 20 bytes, it takes about a third less.
+An assignment to a range allocates twice the range's size while it runs. For seven rows, it takes about a third longer than a call for each. For a million rows of 20 bytes, it takes about a third less.
