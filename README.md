@@ -79,29 +79,30 @@ A misuse, such as a second move of one field, fails with a `Refusal`. Give your 
 
 ## What's proved, and what's only tested
 These are proved, for every layout and every host:
-- **Each resource is released exactly once.** A value owns what's in its initialized, active fields. Each call changes that by just what it puts, takes, moves, copies, replaces, swaps or clears. `clear` and `clean_up` release just what's owned, in order, with the right operation, kind and handle, so a moved or inactive field is never released. core/lifetime.stet adds these up for any series of calls on two values, misuses and failed copies included.
-- **A copy that fails** has cloned or retained only the first few of its source's resources, which a range goes through once for each copy, and after that has released just what it acquired. Its source is unchanged, and its target is still empty. If it was an assignment, no byte, empty part or selected case of either value has changed.
+- **Each resource is released exactly once,** unless you take it back. That holds for any series of calls on two values, misuses and failed copies included. A value owns what's in its initialized, active fields. `clear` and `clean_up` release just that, in order, with the right operation, kind and handle, so a moved or inactive field is never released.
 - **A copy that succeeds** has cloned or retained each of its source's resources once, and owns what the host gave it. Its other bytes are the source's.
-- **An assignment that succeeds** has released just what it replaced, in order, and only after it has acquired everything. A part that's moved out of the old case isn't released. The target is then active and whole, with the source's contents. Assigning a place to itself changes no value and no host.
-- **An assignment to a range** leaves each item in it whole, with the source's contents. For each item but the source itself, in item order, the host has cloned or retained each of the source's resources once, and the items own just what that gave. The source, and everything outside the range, are as they were.
- gives each place exactly what the other had, and neither makes nor loses a resource. Swapping twice restores both places.
+- **A copy that fails** has released just what it had acquired, and only after its last clone or retain. Its source is unchanged, and its target is still empty.
+- **An assignment that succeeds** leaves its target active and whole, with the source's contents. It has released just what it replaced, in order, and only after it has acquired everything. A part that's moved out of the old case isn't released. Assigning a place to itself changes no value and no host.
+- **An assignment to a range** leaves each item in it whole, with the source's contents. Each item gets its own clones and retains, in item order, unless it's the source itself. The source, and everything outside the range, are as they were.
+- **An assignment that fails,** to one place or to a range, has released just what it had acquired. Both values are exactly as they were.
+- **A swap** gives each place exactly what the other had, and neither makes nor loses a resource. Swapping twice restores both places.
 - A record, a choice or an array is copyable just when all the layouts in it are, and every copy of an uncopyable layout is refused.
 - A call is refused just when it's a misuse, and then it changes no value and no host. If it's your host that fails with a `Refusal`, that counts as a copy that fails.
-- A call stores, moves or returns exactly the bytes or the handle that it should, and changes nothing outside the places that it names. For `select`, and an assignment that changes a case, that's the case's choice.
+- A call stores, moves or returns exactly the bytes or the handle that it should, and changes nothing outside the places that it names. Selecting a case, by `select` or by an assignment, also changes that case's choice.
 - A part is `whole` just when all of its active fields and tags are initialized.
 - A layout has the parts that were described, and its fields and items don't overlap. A description is refused only if it repeats a name or is too large. `place`, `part` and `item` find just the part that's named, and fail only if there's none.
 - Describing a layout, deriving its plan and finding a part never panic, as long as memory lasts.
 
 The proofs stop here:
-- **Digests.** Layouts are compared by SHA-256. The claims about resources, moves, copies, assignments, swaps and being whole suppose that no two different layouts which get compared have the same digest. That a digest covers all of a description is only tested.
-- **Your host.** The claims say what it's asked to do. It has to do that, and acquire nothing in an operation that fails. Giving a value one handle twice counts as two resources.
-- **Panics.** The other claims are about calls that return or fail. In a value's calls and in listings, indexes and sums are checked at run time, and it's only tested that none panics. It's also only tested that no call loops forever. If your host panics, the values in use are lost without a cleanup.
+- **Telling layouts apart.** Layouts are compared by a SHA-256 digest of their descriptions. The rules about values, including that a wrong layout or another layout's place is refused, suppose that different layouts have different digests. That a digest covers all of a description is only tested.
+- **Your host.** The proofs say what it's asked to do. It has to do that, and acquire nothing in an operation that fails. If you give a value one handle twice, it's released twice.
+- **Panics.** All but the last rule are about calls that return or fail. It's only tested that a value's calls and the listings don't panic, and that no call loops forever. If your host panics, the values in use are lost without a cleanup.
 
 These are only tested too: which `Refusal` a misuse gets, `Value.scoped`, `FakeHost`, that plans are compact, their listings, and that a call's time doesn't depend on the rest of its value. The compiler rejects a program that drops or duplicates a value, and test/misuse.sh tests that it does.
 
 The tests also compare each host call and each part with a plain model (tests/model.tests), on random layouts, calls and failures. test/large.stet runs a million rows, 100,000 fields and 20,000 levels of nesting, and test/million_rows.stet swaps and assigns a million rows, one at a time and as one range.
 
-To read the claims, start at core/value.stet, core/value_assign.stet, core/value_range.stet and core/value_swap.stet. Their terms are in core/value_rules.stet, and core/memory.stet defines what a value owns, from its description alone. `stet prove` calls some claims empty or not built for the demo's, the benchmark's and the large runs' hosts, which keep no history or never fail. They're proved in full for the host in proved.stet, which wraps any other.
+To read the claims, start at core/value.stet, core/value_assign.stet, core/value_range.stet and core/value_swap.stet. core/lifetime.stet adds them up for a series of calls. Their terms are in core/value_rules.stet, and core/memory.stet defines what a value owns, from its description alone. `stet prove` calls some claims empty or not built for the demo's, the benchmark's and the large runs' hosts, which keep no history or never fail. They're proved in full for the host in proved.stet, which wraps any other.
 
 ## Speed
 These are from bench/main.stet, whose host only counts. Its row has 68 bytes and three resources, one of them in a choice.
