@@ -25,3 +25,27 @@ All of it ran from a separate program that added the package with `stet add`.
 - Ranges of 100 million single bytes (0.6 s), of 4.4 GB (9 s) and of 2^56 items with no bytes, each with its source inside it.
 - Ranges, assignments, swaps and finding a part, with the rest of the value 30,000 times larger. Apart from changing a case, none took much longer.
 - Odd paths and names, such as `-0`, `+1`, `0.`, a number too large for an Int, and backslashes.
+
+## 2027-01-08, a second look at the same code (38e0172)
+I looked where the review above didn't, and found no new bug. Its bug in listings is still open.
+
+### Gaps for the owner to decide
+I saw each of these. The first two are named nowhere, and README.md or NOTES.md names the others.
+- **A limit on CPU time or memory leaks, even with a host that never panics.** I repeated a range of 1,000 counted handles inside `Value.scoped`, under `tasks.isolated` with 200 ms of CPU time, as an interpreter might run a script. It was stopped, and the program went on with 1,285 references never released. A memory limit that stopped a range leaked the value's one reference too. README.md only warns of a host's panic.
+- **A long linked list stops the program as it's cleaned up.** My host held values in its buffers, as core/host.stet allows and tests/boxes.tests does, and its `free_buffer` called `clean_up`. A list of 200,000 was freed, but one of 300,000 ended with "The recursion is too deep". That recursion is the host's own, but nothing warns of it, and NOTES.md says of layouts that nesting has no limit.
+- **A name that's used as a path can reach the wrong part, with no warning.** Take a record of buffers named `"a.b"` and `""`, and a record `a` with a buffer `b`. `handle(place("a.b"))` gave the inner buffer, and `clear(place(""), host)` freed all three.
+- **A refused `put_handle` is an easy leak.** With b occupied, `value.put_handle(b, value.take_handle(a))` failed, and a's buffer was never freed. The handle is still the caller's, but the refusal doesn't carry it. demo/main.stet passes new handles straight to `put_handle` in that way.
+- **Copying or swapping a choice costs as much as its largest case,** even if it holds a case with no bytes. Beside an unused case of three million rows, assigning a copy of `nil` took 22 ms, and swapping two took 34 ms. Beside one of 100 rows, the assignment took 0.1 µs.
+- **Filling nested choices takes quadratic time,** since each call tests every tag around it. 20,000 levels took 1.2 s, 40,000 took 6 s, and 100,000 took 52 s. Cloning that last value and cleaning up the clone took 73 ms.
+
+### What I tried
+All but the last two ran from a separate program that added the package with `stet add`.
+- Nearly 60 programs that drop, duplicate, alias or forge a value, a place or a layout: through lists, maps, optionals, patterns, generics, failures, `Value.scoped` and a call that fails between two clones. The compiler rejected them all. Sorting values in a list, swapping them and returning one from `Value.scoped` leaked nothing.
+- Full values of a million levels of records, 100,000 levels of choices and a million fields. Each was cloned, failed a clone at its last resource, and was assigned to a range, swapped and moved. Every count was right.
+- Each case in turn of a choice of a million, and the listing of a choice whose million cases are each that choice (0.6 s).
+- 200 tasks that cloned one source and filled ranges at once, with hosts that wait. 84 ran out of time on the way, and nothing leaked.
+- Layouts at and just over 2^56 bytes, and the last item of such a layout.
+- Listings with names that are empty, are 200 KB long, or have ASCII or Unicode control characters.
+- `FakeHost` in a user's test, and `stet release` of a user's program.
+- The demo and test/large.stet as JavaScript. The demo printed the same, and the large run passed.
+- The benchmark's six single-row timings from before and after ranges were added, twelve runs each. Their best times are within 3%.
