@@ -4,7 +4,7 @@
 None.
 
 ## Rules that must always hold
-1. Every resource that I give to a value is released exactly once, unless I take it back.
+1. Every resource that I give to a value is released exactly once, unless I take it back or the work is stopped (rule 12).
 2. A field that was moved away, was never initialized or is in an inactive case is never released, copied or read.
 3. A type that contains an uncopyable field, at any depth, is never copied.
 4. A copy that fails midway leaves the source and all reference counts exactly as they were, and frees only the buffers that it made.
@@ -15,6 +15,7 @@ None.
 9. A swap acquires and releases nothing, and swapping twice restores both places.
 10. When an assignment to a range succeeds, each item in the range is whole and has the source's contents, with its own buffers and its own reference for each handle.
 11. An assignment to a range leaves its source, and everything outside the range, as they were.
+12. Work that's stopped by a limit or by any panic releases nothing more, even to undo a copy or an assignment. So its resources may leak, but none is released twice.
 
 ## Other rules
 - The package keeps a value's bytes, packed, with no C alignment. Plans can't be run on the host's own memory.

@@ -2,6 +2,8 @@
 
 Copy, move and cleanup for an interpreter's records, whose types are only known at run time. You describe a type, and the package derives a compact plan for it: one bulk copy of the bytes, and a step for each run of owning fields. Each value tracks which of its parts are initialized, so its cleanup releases just what it still owns, even after partial moves. Your host supplies the resource operations on each call.
 
+**A cleanup only comes to work that returns or fails.** Work that's stopped by a limit on time or memory, or by any panic, releases nothing more, even inside `Value.scoped`. So its resources may leak, but none is released twice.
+
 Add it with `stet add DIR local/cleanup_plans`, where DIR is this folder.
 
 ```stet
@@ -23,7 +25,7 @@ fn main() {
   pair = Layout.array(order, 2)
   var heap = Heap { count: 1 }
 
-  // The value is cleaned up when the closure returns or fails.
+  // The value is cleaned up when the closure returns or fails, but not if it's stopped.
   Value.scoped(pair, edit heap, (edit value, edit host) => {
     value.write(pair.place("0.id"), u32(7).le_bytes())
     value.put_handle(pair.place("0.customer"), 42)  // The value now owns our reference.
@@ -96,7 +98,7 @@ These are proved, for every layout and every host:
 The proofs stop here:
 - **Telling layouts apart.** Layouts are compared by a SHA-256 digest of their descriptions. The rules about values, including that a wrong layout or another layout's place is refused, suppose that different layouts have different digests. That a digest covers all of a description is only tested.
 - **Your host.** The proofs say what it's asked to do. It has to do that, and acquire nothing in an operation that fails. If you give a value one handle twice, it's released twice.
-- **Panics.** All but the last rule are about calls that return or fail. It's only tested that a value's calls and the listings don't panic, and that no call loops forever. If your host panics, the values in use are lost without a cleanup.
+- **Panics and limits.** All but the last rule are about calls that return or fail. It's only tested that a value's calls and the listings don't panic, and that no call loops forever. If a limit or any panic stops your work, the values in use are lost without a cleanup. That nothing is then released twice is only tested.
 
 These are only tested too: which `Refusal` a misuse gets, `Value.scoped`, `FakeHost`, that plans are compact, their listings, and that a call's time doesn't depend on the rest of its value. The compiler rejects a program that drops or duplicates a value, and test/misuse.sh tests that it does.
 

@@ -73,7 +73,8 @@ pub fn Value.clean_up<H: Host>(take self, edit host: H) {
   run.clean_up(layout, 0, 0, bytes, flags, edit host)
 }
 
-// Lends `body` a new value, and cleans it up whether `body` returns or fails.
+// Lends `body` a new value, and cleans it up whether `body` returns or fails. If a limit or any
+// panic stops `body`, nothing more is released, so what the value owns may leak.
 pub fn Value.scoped<H: Host, R: Owned + Any, E>(
   layout: Layout,
   edit host: H,
