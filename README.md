@@ -33,7 +33,7 @@ fn main() {
     _ = value.take_handle(pair.place("0.customer"))  // This reference is ours again.
     Console.print("{host.count} references, and the pair is {value.status(pair.place())}")
 
-    // This is `pair[0] = pair[1]`. Its target may be in use, and a failed copy would leave it alone.
+    // This is `pair[0] = pair[1]`. Its target may be in use, and a failed copy leaves it alone.
     value.assign_copy_within(pair.place("0"), pair.place("1"), edit host)
     Console.print("{host.count} references, and the pair is {value.status(pair.place())}")
   })

@@ -1,0 +1,35 @@
+// README.md's examples, word for word, so that they're compiled and tested.
+
+import cleanup_plans { Host, Layout, Value }
+
+// This host has one counted object, and no other resources.
+type Heap { count: Int }
+
+Heap is Host {
+  fn retain(edit self, _kind: u32, _handle: u64) fails nothing { @count += 1 }
+  fn release(edit self, _kind: u32, _handle: u64) { @count -= 1 }
+  fn clone_buffer(edit self, _kind: u32, _handle: u64) -> u64 fails nothing { panic("no buffers") }
+  fn free_buffer(edit self, _kind: u32, _handle: u64) { panic("no buffers") }
+  fn destroy(edit self, _kind: u32, _handle: u64) { panic("nothing is uncopyable") }
+}
+
+fn main() {
+  order = Layout.record([("id", Layout.plain(4)), ("customer", Layout.counted())])
+  pair = Layout.array(order, 2)
+  var heap = Heap { count: 1 }
+
+  // The value is cleaned up when the closure returns or fails, but not if it's stopped.
+  Value.scoped(pair, edit heap, (edit value, edit host) => {
+    value.write(pair.place("0.id"), u32(7).le_bytes())
+    value.put_handle(pair.place("0.customer"), 42)  // The value now owns our reference.
+    value.copy_within(pair.place("1"), pair.place("0"), edit host)
+    _ = value.take_handle(pair.place("0.customer"))  // This reference is ours again.
+    Console.print("{host.count} references, and the pair is {value.status(pair.place())}")
+
+    // This is `pair[0] = pair[1]`. Its target may be in use, and a failed copy leaves it alone.
+    value.assign_copy_within(pair.place("0"), pair.place("1"), edit host)
+    Console.print("{host.count} references, and the pair is {value.status(pair.place())}")
+  })
+
+  Console.print("{heap.count} reference")
+}
