@@ -16,6 +16,7 @@ None.
 10. When an assignment to a range succeeds, each item in the range is whole and has the source's contents, with its own buffers and its own reference for each handle.
 11. An assignment to a range leaves its source, and everything outside the range, as they were.
 12. Work that's stopped by a limit or by any panic releases nothing more, even to undo a copy or an assignment. So its resources may leak, but none is released twice.
+13. Followed as they're shown, the examples release each resource exactly once, even when a budget of steps runs out.
 
 ## Other rules
 - The package keeps a value's bytes, packed, with no C alignment. Plans can't be run on the host's own memory.

@@ -2,7 +2,7 @@
 
 Copy, move and cleanup for an interpreter's records, whose types are only known at run time. You describe a type, and the package derives a compact plan for it: one bulk copy of the bytes, and a step for each run of owning fields. Each value tracks which of its parts are initialized, so its cleanup releases just what it still owns, even after partial moves. Your host supplies the resource operations on each call.
 
-**A cleanup only comes to work that returns or fails.** Work that's stopped by a limit on time or memory, or by any panic, releases nothing more, even inside `Value.scoped`. So its resources may leak, but none is released twice.
+**A cleanup only comes to work that returns or fails.** Work that's stopped by a limit on time or memory, or by any panic, releases nothing more, even inside `Value.scoped`. So its resources may leak, but none is released twice. To end a runaway script with no leak, give it [a budget of steps](#ending-a-runaway-script).
 
 Add it with `stet add DIR local/cleanup_plans`, where DIR is this folder.
 
@@ -78,6 +78,39 @@ An assignment's target may be whole, partial or empty, and assigning a whole pla
 `rows[2..9] = blank` is `value.assign_range_within(rows, 2, 9, blank, edit host)`. If the source is an item in the range, that item stays as it is. The array has to be active, even if it's a case. A place that isn't an array is refused as `not_array`, and a range without 0 ≤ start ≤ end ≤ the number of items as `out_of_range`. An empty range does nothing, but a misuse is still refused.
 
 A misuse, such as a second move of one field, fails with a `Refusal`. Give your host's failures a type of their own, or you can't tell them from those. For your own tests, the package has a `FakeHost` that panics at a double release.
+
+## Ending a runaway script
+A limit of `tasks.isolated` stops a script with no cleanup. So have your interpreter count its steps, and fail when they run out. That's an ordinary failure, and `Value.scoped` cleans up before it passes it on.
+
+```stet
+pub type Instruction = assign_to_all(Int) | jump_to(Int)
+pub data OutOfSteps {}
+
+// Runs a script on four counted handles. Item 0 takes over the caller's reference to `argument`.
+pub fn run_script<H: Host>(script: [Instruction], argument: u64, max_steps: Size, edit heap: H) {
+  items = Layout.array(Layout.counted(), 4).place()
+  Value.scoped(items.layout, edit heap, (edit value, edit host) => {
+    value.put_handle(items.item(0), argument) catch refusal {
+      host.release(0, argument)
+      fail refusal
+    }
+
+    var next = 0, steps_left = max_steps
+    while script.get(next) is some(instruction) {
+      if steps_left == 0 { fail OutOfSteps {} }
+      steps_left -= 1
+      next += 1
+      match instruction {
+        :assign_to_all(i) => value.assign_range_within(items, 0, 4, items.item(i), edit host)
+        :jump_to(target) => next = target
+      }
+    }
+  })
+}
+```
+The script `[:assign_to_all(0), :jump_to(1)]` retains its argument three times, and then loops. When its `max_steps` run out, the argument is released four times, and the caller gets `OutOfSteps`.
+
+If you keep limits too, choose a budget that runs out well before they do, and charge more for a step that copies more. For memory, have `clone_buffer` fail when your heap is full, as demo/main.stet does. Have a script's own errors fail too, and not panic.
 
 ## What's proved, and what's only tested
 These are proved, for every layout and every host:

@@ -33,3 +33,28 @@ fn main() {
 
   Console.print("{heap.count} reference")
 }
+
+pub type Instruction = assign_to_all(Int) | jump_to(Int)
+pub data OutOfSteps {}
+
+// Runs a script on four counted handles. Item 0 takes over the caller's reference to `argument`.
+pub fn run_script<H: Host>(script: [Instruction], argument: u64, max_steps: Size, edit heap: H) {
+  items = Layout.array(Layout.counted(), 4).place()
+  Value.scoped(items.layout, edit heap, (edit value, edit host) => {
+    value.put_handle(items.item(0), argument) catch refusal {
+      host.release(0, argument)
+      fail refusal
+    }
+
+    var next = 0, steps_left = max_steps
+    while script.get(next) is some(instruction) {
+      if steps_left == 0 { fail OutOfSteps {} }
+      steps_left -= 1
+      next += 1
+      match instruction {
+        :assign_to_all(i) => value.assign_range_within(items, 0, 4, items.item(i), edit host)
+        :jump_to(target) => next = target
+      }
+    }
+  })
+}

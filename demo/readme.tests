@@ -1,4 +1,6 @@
+import cleanup_plans { FakeHost }
 import system { FakeLog, FakeStdout }
+import tasks { Limits }
 
 const readme: [u8] = embed "../README.md"
 const source: [u8] = embed "readme.stet"
@@ -18,4 +20,21 @@ test "the first example prints what README.md says" {
     "3 references, and the pair is whole",
     "1 reference",
   ]
+}
+
+test "a runaway script runs out of steps before its limits, and leaks nothing" {
+  calls = tasks.isolated(limits: Limits { cpu: :total(10s), memory: 64 << 20 }, () => {
+    var host = FakeHost { next_handle: 7 }
+    script: List<Instruction> = [:assign_to_all(0), :jump_to(1)]
+    expect run_script(script, host.make(:counted), 1_000_000, edit host) fails OutOfSteps {}
+    host.calls
+  })
+
+  expect calls == List<Text>.filled(3, "retain 7") + List<Text>.filled(4, "release 7")
+}
+
+test "a script leaks nothing, however it ends" (script: List<Instruction>, steps: u8, retains: u8) {
+  var host = FakeHost { budget: Int(retains) }
+  run_script(script, host.make(:counted), Int(steps), edit host) catch _ {}
+  expect host.live.is_empty()
 }
