@@ -3,8 +3,11 @@
 
 import cleanup_plans { Host, Refusal, Value }
 
+// The most nodes that a copy can follow in a row, counting the value that you copy.
+pub const max_copy_length = 1_000
+
 // Why a buffer wasn't cloned. It's `refused` if the value inside is partial or uncopyable.
-pub type CopyError = refused(Refusal)
+pub type CopyError = too_long | refused(Refusal)
 
 pub unique type ListHost {
   pub readonly buffers: Map<u64, Value> = Map(),

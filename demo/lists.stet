@@ -1,4 +1,4 @@
-// Builds linked lists in a ListHost's buffers, and copies and frees them.
+// Builds a linked list in a ListHost's buffers.
 
 import cleanup_plans { Host, Layout, Place, Value }
 import ./list_host { CopyError, ListHost }
