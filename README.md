@@ -112,6 +112,13 @@ The script `[:assign_to_all(0), :jump_to(1)]` retains its argument three times, 
 
 If you keep limits too, choose a budget that runs out well before they do, and charge more for a step that copies more. For memory, have `clone_buffer` fail when your heap is full, as demo/main.stet does. Have a script's own errors fail too, and not panic.
 
+## Long lists
+Only a layout's nesting has no limit. Your host may keep values in its buffers, to make a linked list or a tree. But if `free_buffer` cleans up the value inside and `clone_buffer` clones it, they recurse once for each node. **A long list then overflows the stack,** which ends your program with "The recursion is too deep". 300,000 nodes are enough, and far fewer on a small stack.
+
+So copy the host in [demo/list_host.stet](demo/list_host.stet). demo/lists.stet builds a list with it.
+- **It frees a list of any length.** A `free_buffer` that comes during another only queues its buffer, and the outer one frees the queue before it returns.
+- **It copies a list of up to 200 nodes,** counting the value that you copy. For a tree, that's the longest path. A longer one fails with the host's own `CopyError.too_long`, and the copy is undone like any other that fails. That length fits JavaScript's stack too, and a native program can raise `max_copy_length`.
+
 ## What's proved, and what's only tested
 These are proved, for every layout and every host:
 - **Each resource is released exactly once,** unless you take it back. That holds for any series of calls on two values, misuses and failed copies included. A value owns what's in its initialized, active fields. `clear` and `clean_up` release just that, in order, with the right operation, kind and handle, so a moved or inactive field is never released.

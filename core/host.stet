@@ -9,7 +9,9 @@ import ./layout { Resource }
 // `clone_buffer` and `retain` may fail, with failures of your own, and have to acquire nothing if
 // they do. The other three can't fail, since they're how a failed copy is undone.
 //
-// `Any` lets a host hold Values of its own, and copy or clean them up in these operations.
+// `Any` lets a host hold Values of its own, and copy or clean them up in these operations. That
+// recurses once for each value in a chain, which can overflow the stack. demo/list_host.stet shows
+// how to avoid that.
 pub trait Host: Any {
   type Failure
 

@@ -52,13 +52,13 @@ fn check_copies(height: Int, root: Value, edit host: ListHost) {
       problem = error
     }
 
-    expect problem == if height > 1_000 { :too_long } else { none }
+    expect problem == if height > 200 { :too_long } else { none }
     expect host.buffers.size == before.size and host.buffers.all((handle, _) => before.has(handle))
   }
 }
 
 test "a tree is copied just when it's short enough, and each buffer is freed once" (seed: u64) {
-  height = each(1, 2, 999, 1_000, 1_001)
+  height = each(1, 2, 199, 200, 201, 1_001)
   with_tree(height, seed, (root, edit host) => check_copies(height, root, edit host))
 }
 

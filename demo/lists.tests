@@ -21,7 +21,7 @@ fn nodes_after(first: Value, host: ListHost) -> List<(u64, u64)> {
 }
 
 test "a copy of a list has its own buffers and references" {
-  length = each(1, 100, 1_000)
+  length = each(1, 100, 200)
   with_new_list(length, (first, edit heap) => {
     nodes = nodes_after(first, heap)
     Value.scoped(first.layout, edit heap, (edit twin, edit host) => {
@@ -40,10 +40,10 @@ fn clone_and_clean_up(first: Value, edit host: ListHost) {
 }
 
 test "a copy of a list that's one node too long fails, and is undone" {
-  with_new_list(1_001, (first, edit host) => {
+  with_new_list(201, (first, edit host) => {
     nodes = nodes_after(first, host)
     expect clone_and_clean_up(first, edit host) fails :too_long
-    expect host.buffers.size == 1_000 and host.counts[owner] == 1_001
+    expect host.buffers.size == 200 and host.counts[owner] == 201
     expect nodes_after(first, host) == nodes
   })
 }

@@ -1,7 +1,7 @@
 // Frees and copies a list of a million nodes, with the host that README.md points to.
 
 import cleanup_plans { Value }
-import /demo/list_host { ListHost }
+import /demo/list_host { CopyError, ListHost }
 import /demo/lists { owner, with_list }
 
 const length = 1_000_000
@@ -12,7 +12,7 @@ fn check_list(host: ListHost) {
 
 fn fail_to_copy(first: Value, edit host: ListHost) {
   check_list(host)
-  first.clone(edit host).clean_up(edit host) catch :too_long { return check_list(host) }
+  first.clone(edit host).clean_up(edit host) catch CopyError.too_long { return check_list(host) }
   panic("the copy should have failed")
 }
 
