@@ -1,7 +1,7 @@
 // An interpreter's view of the package. It describes a message, copies one, runs out of memory
 // partway through another copy, and moves the body out of the original.
 
-import cleanup_plans { Host, Layout, Value }
+import cleanup_plans { Host, Layout, Place, Value }
 
 // The interpreter's heap, which has strings and one shared user.
 type Heap { strings: Map<u64, Text> = Map(), next_handle: u64 = 0, user_count: Int = 0 }
@@ -35,6 +35,15 @@ fn Heap.show(self, event: Str) {
   )
 }
 
+fn put_string(edit variables: Value, place: Place, text: Str, edit heap: Heap) {
+  variables.put_handle(place, heap.add_string(text))
+}
+
+fn put_user(edit variables: Value, place: Place, edit heap: Heap) {
+  heap.retain(0, user)
+  variables.put_handle(place, user)
+}
+
 fn main() {
   body = Layout.choice([("blank", Layout.plain(0)), ("text", Layout.buffer())])
   message = Layout.record([
@@ -53,12 +62,11 @@ fn main() {
   var interpreter_heap = Heap {}
   Value.scoped(frame, edit interpreter_heap, (edit variables, edit heap) => {
     variables.write(original.part("id"), u32(7).le_bytes())
-    variables.put_handle(original.part("subject"), heap.add_string("Lunch"))
-    heap.retain(0, user)
-    variables.put_handle(original.part("sender"), user)
+    put_string(edit variables, original.part("subject"), "Lunch", edit heap)
+    put_user(edit variables, original.part("sender"), edit heap)
     text = frame.place("original.body.text")
     variables.select(text)
-    variables.put_handle(text, heap.add_string("Noon?"))
+    put_string(edit variables, text, "Noon?", edit heap)
     heap.show("built the original")
 
     variables.copy_within(frame.place("backup"), original, edit heap)

@@ -13,3 +13,18 @@ test "the failed copy leaves no trace, and nothing is left at the end" {
     "cleaned up the frame        user count 0, strings:",
   ]
 }
+
+test "a handle that's refused is released" {
+  layout = Layout.record([("text", Layout.buffer()), ("sender", Layout.counted())])
+  (text, sender) = (layout.place("text"), layout.place("sender"))
+  var interpreter_heap = Heap {}
+  Value.scoped(layout, edit interpreter_heap, (edit variables, edit heap) => {
+    put_string(edit variables, text, "kept", edit heap)
+    put_user(edit variables, sender, edit heap)
+    expect put_string(edit variables, text, "refused", edit heap) fails :occupied
+    expect put_user(edit variables, sender, edit heap) fails :occupied
+    expect heap.strings.values() == ["kept"] and heap.user_count == 1
+  })
+
+  expect interpreter_heap.strings.is_empty() and interpreter_heap.user_count == 0
+}
