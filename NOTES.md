@@ -16,7 +16,7 @@ None.
 10. When an assignment to a range succeeds, each item in the range is whole and has the source's contents, with its own buffers and its own reference for each handle.
 11. An assignment to a range leaves its source, and everything outside the range, as they were.
 12. Work that's stopped by a limit or by any panic releases nothing more, even to undo a copy or an assignment. So its resources may leak, but none is released twice.
-13. Followed as they're shown, the examples release each resource exactly once, even when a budget of steps runs out or a list is long.
+13. Followed as they're shown, the examples release each resource exactly once, even when a budget of steps runs out, a list is long or a handle is refused.
 
 ## Other rules
 - The package keeps a value's bytes, packed, with no C alignment. Plans can't be run on the host's own memory.
@@ -41,5 +41,5 @@ None.
 - An item's number in a path may have a sign or leading zeros.
 - A listing writes the control characters and backslashes in a name as `\xHH`.
 - Clearing an empty place does nothing. Clearing one in an inactive case is refused.
-- A handle that `put_handle` refuses is still the caller's. The package can't tell if one handle is given to it twice.
+- A handle that `put_handle` refuses is still the caller's, and the host is asked nothing. The package can't tell if one handle is given to it twice.
 - A layout can have at most 2^56 bytes, and a choice 2^32 cases. Only a layout's nesting has no limit. Values that a host nests in its buffers are limited by its stack, if it recurses.

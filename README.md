@@ -27,8 +27,13 @@ fn main() {
 
   // The value is cleaned up when the closure returns or fails, but not if it's stopped.
   Value.scoped(pair, edit heap, (edit value, edit host) => {
+    // The value takes over our reference. If that's refused, it's still ours to release.
+    value.put_handle(pair.place("0.customer"), 42) catch refusal {
+      host.release(0, 42)
+      fail refusal
+    }
+
     value.write(pair.place("0.id"), u32(7).le_bytes())
-    value.put_handle(pair.place("0.customer"), 42)  // The value now owns our reference.
     value.copy_within(pair.place("1"), pair.place("0"), edit host)
     _ = value.take_handle(pair.place("0.customer"))  // This reference is ours again.
     Console.print("{host.count} references, and the pair is {value.status(pair.place())}")
@@ -39,6 +44,7 @@ fn main() {
   })
 
   Console.print("{heap.count} reference")
+  heap.release(0, 42)  // That's the one that we took back.
 }
 ```
 That prints `2 references, and the pair is partial`, then `3 references, and the pair is whole`, and then `1 reference`. demo/main.stet goes on to buffers, choices and a copy that runs out of memory.
@@ -62,7 +68,7 @@ A resource is a u64 handle, and `kind` is a number of yours that's passed to the
 |-|-|
 | `Value.new(layout)`, `clean_up(host)` | Starts an empty value, and ends it. A program that forgets `clean_up` doesn't compile, and `Value.scoped` does both. |
 | `write(place, bytes)`, `read(place)` | Sets and gets plain bytes. |
-| `put_handle(place, handle)`, `take_handle(place)`, `handle(place)` | Gives the value a resource, takes one back, and looks at one. |
+| `put_handle(place, handle)`, `take_handle(place)`, `handle(place)` | Gives the value a resource, takes one back, and looks at one. **A handle that's refused is still yours to release,** and the host is asked nothing. To get one from one place to another, use a move. |
 | `select(case)`, `selected(choice)` | Activates a case of an empty choice, and says which is active. |
 | `move_from(target, source, part)`, `move_within(target, part)` | Moves a whole part to an empty place. |
 | `copy_from(target, source, part, host)`, `copy_within(target, part, host)`, `clone(host)` | Copies a whole part to an empty place, or the whole value to a new one. If the host fails, it releases what it acquired, and passes on the host's failure. |
@@ -72,6 +78,17 @@ A resource is a u64 handle, and `kind` is a number of yours that's passed to the
 | `swap_with(place, other, other_place)`, `swap_within(one, other)` | Exchanges two active places, with their selected cases and their empty parts. |
 | `clear(place, host)` | Releases what a place still owns, and leaves it empty. |
 | `status(place)` | Says if it's `whole`, `partial`, `empty` or `inactive`. |
+
+A move is the safe way from one place to another. If `value.move_within(b, a)` is refused, `a` still owns its handle, but a refused `put_handle` leaves you with the one that you took from `a`. So wherever you give a value a handle, release it if that's refused:
+
+```stet
+pub fn put_buffer<H: Host>(edit value: Value, at: cleanup_plans.Place, handle: u64, edit host: H) {
+  value.put_handle(at, handle) catch refusal {
+    host.free_buffer(0, handle)
+    fail refusal
+  }
+}
+```
 
 An assignment's target may be whole, partial or empty, and assigning a whole place to itself does nothing. The target may also be an inactive case of an active choice. That selects the case, and releases what the choice still owned. The source may be in the old case, so `e = Right(e.left.name)` is `value.assign_move_within(e.part("right"), e.part("left").part("name"), edit host)`.
 

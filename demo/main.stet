@@ -35,13 +35,21 @@ fn Heap.show(self, event: Str) {
   )
 }
 
+// A handle that's refused is still ours, so these two release it.
 fn put_string(edit variables: Value, place: Place, text: Str, edit heap: Heap) {
-  variables.put_handle(place, heap.add_string(text))
+  handle = heap.add_string(text)
+  variables.put_handle(place, handle) catch refusal {
+    heap.free_buffer(0, handle)
+    fail refusal
+  }
 }
 
 fn put_user(edit variables: Value, place: Place, edit heap: Heap) {
   heap.retain(0, user)
-  variables.put_handle(place, user)
+  variables.put_handle(place, user) catch refusal {
+    heap.release(0, user)
+    fail refusal
+  }
 }
 
 fn main() {

@@ -20,8 +20,13 @@ fn main() {
 
   // The value is cleaned up when the closure returns or fails, but not if it's stopped.
   Value.scoped(pair, edit heap, (edit value, edit host) => {
+    // The value takes over our reference. If that's refused, it's still ours to release.
+    value.put_handle(pair.place("0.customer"), 42) catch refusal {
+      host.release(0, 42)
+      fail refusal
+    }
+
     value.write(pair.place("0.id"), u32(7).le_bytes())
-    value.put_handle(pair.place("0.customer"), 42)  // The value now owns our reference.
     value.copy_within(pair.place("1"), pair.place("0"), edit host)
     _ = value.take_handle(pair.place("0.customer"))  // This reference is ours again.
     Console.print("{host.count} references, and the pair is {value.status(pair.place())}")
@@ -32,6 +37,14 @@ fn main() {
   })
 
   Console.print("{heap.count} reference")
+  heap.release(0, 42)  // That's the one that we took back.
+}
+
+pub fn put_buffer<H: Host>(edit value: Value, at: cleanup_plans.Place, handle: u64, edit host: H) {
+  value.put_handle(at, handle) catch refusal {
+    host.free_buffer(0, handle)
+    fail refusal
+  }
 }
 
 pub type Instruction = assign_to_all(Int) | jump_to(Int)

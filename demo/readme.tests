@@ -1,4 +1,4 @@
-import cleanup_plans { FakeHost }
+import cleanup_plans { FakeHost, Place }
 import system { FakeLog, FakeStdout }
 import tasks { Limits }
 
@@ -20,6 +20,49 @@ test "the first example prints what README.md says" {
     "3 references, and the pair is whole",
     "1 reference",
   ]
+}
+
+// Runs `body` on a record whose buffers a and b hold 7 and 8, and returns the host's calls.
+fn calls_on_buffers<E>(body: fn(edit Value, Place, Place, edit FakeHost) fails E) -> List<Text> {
+  layout = Layout.record([("a", Layout.buffer()), ("b", Layout.buffer())])
+  (a, b) = (layout.place("a"), layout.place("b"))
+  var fake = FakeHost { next_handle: 7 }
+  Value.scoped(layout, edit fake, (edit value, edit host) => {
+    for place in [a, b] { put_buffer(edit value, place, host.make(:buffer), edit host) }
+    body(edit value, a, b, edit host)
+    expect value.handle(b) == 8
+  })
+
+  fake.calls
+}
+
+test "a handle that's refused is still the caller's" {
+  calls = calls_on_buffers((edit value, a, b, edit host) => {
+    handle = value.take_handle(a)
+    expect value.put_handle(b, handle) fails :occupied
+    expect host.calls.is_empty()
+  })
+
+  expect calls == ["free_buffer 8"]
+}
+
+test "a handle that's refused is freed, if it's given as README.md shows" {
+  calls = calls_on_buffers((edit value, a, b, edit host) => {
+    handle = value.take_handle(a)
+    expect put_buffer(edit value, b, handle, edit host) fails :occupied
+    expect host.calls == ["free_buffer 7"]
+  })
+
+  expect calls == ["free_buffer 7", "free_buffer 8"]
+}
+
+test "a move that's refused leaves the handle where it was" {
+  calls = calls_on_buffers((edit value, a, b, edit host) => {
+    expect value.move_within(b, a) fails :occupied
+    expect host.calls.is_empty()
+  })
+
+  expect calls == ["free_buffer 7", "free_buffer 8"]
 }
 
 test "a runaway script runs out of steps before its limits, and leaks nothing" {
