@@ -1,6 +1,6 @@
 // Reads a listing as a person would, and compares what it says with a random layout's description.
 
-import cleanup_plans { Ownership }
+import cleanup_plans { Layout, Ownership }
 import random
 import ./agreement { layout_of, random_kind }
 import ./model { Kind }
@@ -102,4 +102,53 @@ test "a listing leads to just the resources that were described" (seed: u64) {
     steps = try layout.copy_plan()?.strip_prefix("copy {kind.size()} bytes\n")
     expect listed(parse_plans(steps), 0, [], 0) == described(kind, true, [], 0)
   }
+}
+
+// Every backslash has to begin an escape, which stands for one byte.
+fn read_back(written: Str) -> List<u8> {
+  pieces = written.bytes.split('\\').list()
+  var name = copy pieces[0]
+  for piece in pieces[1..] {
+    expect piece.size >= 3 and piece[0] == 'x'
+    name.push(u8(piece[1..3].parse_digits(16) else panic("an escape has a bad digit")))
+    name.extend(piece[3..])
+  }
+
+  name
+}
+
+fn expect_to_read_back(name: Str) {
+  layout = Layout.choice([(name, Layout.buffer())])
+  for listing in [layout.cleanup_plan(), layout.copy_plan() else panic("it's copyable")] {
+    line = listing.cut_text("plan 1:\n  if ").1 else panic("the case isn't listed")
+    (written, _) = line.cut_last(',')
+    expect read_back(written) == name.bytes
+    expect not written.char_list().any(c => c.is_unsafe_to_print())
+  }
+}
+
+// Random text seldom looks like an escape, so names are made of these too.
+type Piece = backslash | x | escape(u8) | character(Char) | text(Text)
+
+test "reading a listed name's escapes back gives exactly that name" (pieces: List<Piece>) {
+  expect_to_read_back(
+    pieces
+      .map(piece => match piece {
+        :backslash => Text(`\`)
+        :x => "x"
+        :escape(byte) => `\x` + Int(byte).hex(2)
+        :character(c) => "{c}"
+        :text(text) => text
+      })
+      .join("")
+  )
+}
+
+test "a name with every character in it reads back" {
+  var name = ""
+  for code in 0..=0x10ffff {
+    if Char.of(u32(code)) is some(c) { name.push_char(c) }
+  }
+
+  expect_to_read_back(name)
 }
