@@ -17,6 +17,7 @@ None.
 11. An assignment to a range leaves its source, and everything outside the range, as they were.
 12. Work that's stopped by a limit or by any panic releases nothing more, even to undo a copy or an assignment. So its resources may leak, but none is released twice.
 13. Followed as they're shown, the examples release each resource exactly once, even when a budget of steps runs out, a list is long or a handle is refused.
+14. Reading a listed name's escapes back gives exactly that name, so different names are never written alike.
 
 ## Other rules
 - The package keeps a value's bytes, packed, with no C alignment. Plans can't be run on the host's own memory.
@@ -39,7 +40,7 @@ None.
 - A part with no bytes is always whole, and is never occupied, as long as it's active.
 - An array of no items still has its item's type, so `write` and `read` refuse one whose item isn't plain, and any record around it.
 - An item's number in a path may have a sign or leading zeros.
-- A listing writes the control characters and backslashes in a name as `\xHH`.
+- A listing writes every backslash in a name as `\x5c`, whatever follows it. Each byte of a character that's unsafe to print, such as a control character or U+202E, is written as `\xHH`.
 - Clearing an empty place does nothing. Clearing one in an inactive case is refused.
 - A handle that `put_handle` refuses is still the caller's, and the host is asked nothing. The package can't tell if one handle is given to it twice.
 - A layout can have at most 2^56 bytes, and a choice 2^32 cases. Only a layout's nesting has no limit. Values that a host nests in its buffers are limited by its stack, if it recurses.

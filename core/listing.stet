@@ -24,13 +24,17 @@ internal fn text(steps: [Step], job: Job) -> Text {
       :own(_) => panic("only nested plans wait to be listed")
       :nest(part) => listing.add_steps("  ", part.shape.steps)
       :switch(switch) => for case in switch.cases {
-        name = grants.escaped(case.name, max_bytes: Int.max_value())
-        listing.add_steps("  if {name}, ", case.steps)
+        listing.add_steps("  if {escaped(case.name)}, ", case.steps)
       }
     }
   }
 
   listing.text
+}
+
+// `grants.escaped` leaves a backslash alone if it begins an escape, so each one is escaped first.
+fn escaped(name: Str) -> Text {
+  grants.escaped(name.replace(`\`, `\x5c`), max_bytes: Int.max_value())
 }
 
 fn Listing.add_steps(edit self, prefix: Str, steps: [Step]) {
