@@ -132,13 +132,13 @@ If you keep limits too, choose a budget that runs out well before they do, and c
 ## Long lists
 Only a layout's nesting has no limit. Your host may keep values in its buffers, to make a linked list or a tree. But if `free_buffer` cleans up the value inside and `clone_buffer` clones it, they recurse once for each node. **A long list then overflows the stack,** which ends your program with "The recursion is too deep". 300,000 nodes are enough, and far fewer on a small stack.
 
-So copy the host in [demo/list_host.stet](demo/list_host.stet). demo/lists.stet builds a list with it.
+So copy the host in [demo/list_host.stet](demo/list_host.stet), and change its import to `local/cleanup_plans`. demo/lists.stet builds a list with it.
 - **It frees a list of any length.** A `free_buffer` that comes during another only queues its buffer, and the outer one frees the queue before it returns.
 - **It copies a list of up to 200 nodes,** counting the value that you copy. For a tree, that's the longest path. A longer one fails with the host's own `CopyError.too_long`, and the copy is undone like any other that fails. That length fits JavaScript's stack too, and a native program can raise `max_copy_length`.
 
 ## What's proved, and what's only tested
 These are proved, for every layout and every host:
-- **Each resource is released exactly once,** unless you take it back. That holds for any series of calls on two values, misuses and failed copies included. A value owns what's in its initialized, active fields. `clear` and `clean_up` release just that, in order, with the right operation, kind and handle, so a moved or inactive field is never released.
+- **Each resource is released exactly once,** unless you take it back or your work is stopped. That holds for any series of calls on two values, misuses and failed copies included. A value owns what's in its initialized, active fields. `clear` and `clean_up` release just that, in order, with the right operation, kind and handle, so a moved or inactive field is never released.
 - **A copy that succeeds** has cloned or retained each of its source's resources once, and owns what the host gave it. Its other bytes are the source's.
 - **A copy that fails** has released just what it had acquired, and only after its last clone or retain. Its source is unchanged, and its target is still empty.
 - **An assignment that succeeds** leaves its target active and whole, with the source's contents. It has released just what it replaced, in order, and only after it has acquired everything. A part that's moved out of the old case isn't released. Assigning a place to itself changes no value and no host.
@@ -157,11 +157,11 @@ The proofs stop here:
 - **Your host.** The proofs say what it's asked to do. It has to do that, and acquire nothing in an operation that fails. If you give a value one handle twice, it's released twice.
 - **Panics and limits.** All but the last rule are about calls that return or fail. It's only tested that a value's calls and the listings don't panic, and that no call loops forever. If a limit or any panic stops your work, the values in use are lost without a cleanup. That nothing is then released twice is only tested.
 
-These are only tested too: which `Refusal` a misuse gets, `Value.scoped`, `FakeHost`, that plans are compact, their listings, and that a call's time doesn't depend on the rest of its value. The compiler rejects a program that drops or duplicates a value, and test/misuse.sh tests that it does.
+These are only tested too: which `Refusal` a misuse gets, `Value.scoped`, `FakeHost`, the examples, that plans are compact, their listings (where each name reads back as itself), and that a call's time doesn't depend on the rest of its value. The compiler rejects a program that drops or duplicates a value, and test/misuse.sh tests that it does.
 
-The tests also compare each host call and each part with a plain model (tests/model.tests), on random layouts, calls and failures. test/large.stet runs a million rows, 100,000 fields and 20,000 levels of nesting, and test/million_rows.stet swaps and assigns a million rows, one at a time and as one range.
+The tests also compare each host call and each part with a plain model (tests/model.tests), on random layouts, calls and failures. test/large.stet runs a million rows, 100,000 fields and 20,000 levels of nesting, and test/million_rows.stet swaps and assigns a million rows, one at a time and as one range. test/long_lists.stet frees a list of a million nodes, and tests/stopped.tests stops work at each call to its host. The code on this page is run from demo/readme.stet.
 
-To read the claims, start at core/value.stet, core/value_assign.stet, core/value_range.stet and core/value_swap.stet. core/lifetime.stet adds them up for a series of calls. Their terms are in core/value_rules.stet, and core/memory.stet defines what a value owns, from its description alone. `stet prove` calls some claims empty or not built for the demo's, the benchmark's and the large runs' hosts, which keep no history or never fail. They're proved in full for the host in proved.stet, which wraps any other.
+To read the claims, start at core/value.stet, core/value_assign.stet, core/value_range.stet and core/value_swap.stet. core/lifetime.stet adds them up for a series of calls. Their terms are in core/value_rules.stet, and core/memory.stet defines what a value owns, from its description alone. `stet prove` calls some claims empty or not built for the demos', the benchmark's and the large runs' hosts, which keep no history or never fail. They're proved in full for the host in proved.stet, which wraps any other.
 
 ## Speed
 These are from bench/main.stet, whose host only counts. Its row has 68 bytes and three resources, one of them in a choice.
