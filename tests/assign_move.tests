@@ -1,3 +1,4 @@
+import cleanup_plans { FakeHost, Layout, Value }
 import ./rows { at, new_calls, row_at, with_rows }
 
 test "assigning by moving releases what the target still owned, and empties the source" {
@@ -86,4 +87,36 @@ test "a misused assignment by moving is refused as a move would be" {
 
     expect host.calls.is_empty() and row_at(value, "y") == (2, 11, 21)
   })
+}
+
+test "a case of an inner choice can only be reached once that choice is active" {
+  inner = Layout.choice([("none", Layout.plain(0)), ("some", Layout.buffer())])
+  outer = Layout.choice([("text", Layout.buffer()), ("inner", inner)])
+  layout = Layout.record([("s", Layout.buffer()), ("e", outer)])
+  (s, e, target) = (layout.place("s"), layout.place("e"), layout.place("e.inner.some"))
+  var fake = FakeHost { next_handle: 7 }
+  Value.scoped(layout, edit fake, (edit value, edit host) => {
+    value.put_handle(s, host.make(:buffer))
+    value.select(e.part("text"))
+    value.put_handle(e.part("text"), host.make(:buffer))
+    expect value.status(target) == :inactive
+    expect value.select(target) fails :inactive
+    expect value.clear(target, edit host) fails :inactive
+    expect value.assign_move_within(target, s, edit host) fails :inactive
+    expect value.select(e.part("inner")) fails :occupied
+    expect value.select(e.part("text")) fails :occupied
+    expect host.calls.is_empty()
+
+    value.clear(e, edit host)
+    expect new_calls(edit host) == "free_buffer 8"
+    expect value.assign_move_within(target, s, edit host) fails :inactive
+
+    value.select(e.part("inner"))
+    expect value.status(e) == :partial and value.status(e.part("inner")) == :empty
+    value.assign_move_within(target, s, edit host)
+    expect value.status(e) == :whole and value.selected(e.part("inner")) == 1
+    expect value.status(s) == :empty and host.calls.is_empty()
+  })
+
+  expect fake.calls == ["free_buffer 7"]
 }

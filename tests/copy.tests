@@ -136,3 +136,44 @@ test "a host's own Refusal is passed on like any other failure, and the copy is 
 
   expect refusing.count == 0
 }
+
+test "a clone that fails in its last row is undone in order, and leaves the rows whole" {
+  note = Layout.choice([("blank", Layout.plain(0)), ("text", Layout.buffer())])
+  rows = Layout.array(Layout.record([("owner", Layout.counted()), ("note", note)]), 3)
+  expect rows.copy_plan() == """
+    copy 60 bytes
+    at 0, 3 times, every 20: run plan 1
+    plan 1:
+      at 0: retain kind 0
+      at 8: switch to plan 2
+    plan 2:
+      if text, at 4: clone_buffer kind 0
+
+    """
+
+  var fake = FakeHost {}
+  Value.scoped(rows, edit fake, (edit value, edit host) => {
+    for i, case in ["text", "blank", "text"] {
+      host.next_handle = u64(20 + i)
+      value.put_handle(rows.place("{i}.owner"), host.make(:counted))
+      value.select(rows.place("{i}.note.{case}"))
+      host.next_handle = u64(10 + i)
+      if case == "text" {
+        value.put_handle(rows.place("{i}.note.text"), host.make(:buffer))
+      }
+    }
+
+    host.next_handle = 100
+    host.budget = 4
+    expect clone_and_clean_up(value, edit host) fails Exhausted {}
+    expect host.calls[..5]
+      == ["retain 20", "clone_buffer 10", "retain 21", "retain 22", "clone_buffer 12"]
+    expect host.calls[5..] == ["release 20", "free_buffer 100", "release 21", "release 22"]
+    expect value.status(rows.place()) == :whole
+
+    host.calls.clear()
+    expect value.take_handle(rows.place("0.note.text")) == 10
+  })
+
+  expect fake.calls == ["release 20", "release 21", "release 22", "free_buffer 12"]
+}

@@ -1,7 +1,8 @@
 // Cases that small, random layouts and small handles don't reach. A slip in any of them would
 // release something that the value never owned.
 
-import cleanup_plans { Exhausted, FakeHost, Layout, Value }
+import cleanup_plans { Exhausted, FakeHost, FakeResource, Layout, NoSuchPart, Value }
+import ./rows { refusal_of }
 
 // The parts are named by their positions.
 fn record_of(parts: [Layout]) -> Layout {
@@ -110,4 +111,70 @@ test "a tag keeps more than its low bytes" {
   })
 
   expect fake.calls.join(", ") == if is_counted { "retain 0, release 0, release 0" } else { "" }
+}
+
+test "a choice with no cases is always empty" {
+  layout = Layout.choice([])
+  expect layout.size() == 4 and layout.is_copyable()
+  var fake = FakeHost {}
+  Value.scoped(layout, edit fake, (edit value, edit host) => {
+    expect value.status(layout.place()) == :empty and value.selected(layout.place()) is none
+    expect refusal_of(() => value.clone(edit host).clean_up(edit host)) == :not_whole
+    value.clear(layout.place(), edit host)
+  })
+
+  expect fake.calls.is_empty()
+}
+
+test "an array of no buffers is always whole, but isn't plain" {
+  layout = Layout.array(Layout.buffer(), 0)
+  expect layout.size() == 0
+  var fake = FakeHost {}
+  Value.scoped(layout, edit fake, (edit value, edit host) => {
+    expect value.status(layout.place()) == :whole
+    value.clear(layout.place(), edit host)
+    expect value.status(layout.place()) == :whole
+    expect value.read(layout.place()) fails :not_plain
+    expect value.write(layout.place(), []) fails :not_plain
+    value.clone(edit host).clean_up(edit host)
+  })
+
+  expect fake.calls.is_empty()
+}
+
+test "an array of no uncopyable resources is whole, but can't be copied" {
+  layout = Layout.array(Layout.uncopyable(), 0)
+  var fake = FakeHost {}
+  Value.scoped(layout, edit fake, (edit value, edit host) => {
+    expect value.status(layout.place()) == :whole
+    expect refusal_of(() => value.clone(edit host).clean_up(edit host)) == :uncopyable
+  })
+
+  expect fake.calls.is_empty()
+}
+
+test "an item's number may have a sign or leading zeros, but has to be in range" {
+  layout = Layout.array(Layout.buffer(), 3)
+  var fake = FakeHost { next_handle: 7 }
+  Value.scoped(layout, edit fake, (edit value, edit host) => {
+    for path in ["0", "1"] { value.put_handle(layout.place(path), host.make(:buffer)) }
+    expect ["+1", "01", "-0"].map(path => value.handle(layout.place(path))) == [8, 8, 7]
+    expect host.calls.is_empty()
+  })
+
+  path = each("-1", "3", "99999999999999999999")
+  expect layout.place(path) fails NoSuchPart { name: "{path}" }
+}
+
+test "a handle that's given twice is accepted, and is freed twice" {
+  layout = Layout.record([("a", Layout.buffer()), ("b", Layout.buffer())])
+
+  // With a count of 1, the fake would panic at the second free.
+  var fake = FakeHost {}
+  fake.live[7] = FakeResource { ownership: :buffer, kind: 0, count: 2 }
+  Value.scoped(layout, edit fake, (edit value, edit _) => {
+    for path in ["a", "b"] { value.put_handle(layout.place(path), 7) }
+  })
+
+  expect fake.calls == ["free_buffer 7", "free_buffer 7"]
 }
