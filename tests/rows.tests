@@ -1,8 +1,10 @@
-// The value that the tests of assignments and swaps share.
+// The values that the tests of assignments, ranges and swaps share.
 
 import cleanup_plans { Exhausted, FakeHost, FakeResource, Layout, Ownership, Place, Refusal, Value }
 
-pub fn variables() -> Layout {
+pub const most_items = 1 << 56
+
+fn variables() -> Layout {
   (name, file) = (Layout.buffer(), Layout.uncopyable())
   row = Layout.record([("id", Layout.plain(4)), ("name", name), ("owner", Layout.counted())])
   either = Layout.choice([("left", row), ("right", name), ("other", row)])
@@ -20,6 +22,13 @@ pub fn variables() -> Layout {
     ("q", file),
     ("unit", Layout.plain(0)),
     ("stream", stream),
+    ("before", row),
+    ("rows", Layout.array(row, 4)),
+    ("after", row),
+    ("files", Layout.array(file, 2)),
+    ("choices", Layout.array(either, 2)),
+    ("group", Layout.choice([("one", row), ("many", Layout.array(row, 4))])),
+    ("units", Layout.array(Layout.plain(0), most_items)),
   ])
 }
 
@@ -28,6 +37,12 @@ pub fn at(path: Str = "") -> Place { variables().place(path) }
 pub fn give(edit value: Value, path: Str, ownership: Ownership, handle: u64, edit host: FakeHost) {
   host.live[handle] = FakeResource { ownership, kind: 0, count: 1 }
   value.put_handle(at(path), handle)
+}
+
+pub fn give_row(edit value: Value, path: Str, row: (u32, u64, u64), edit host: FakeHost) {
+  value.write(at("{path}.id"), row.0.le_bytes())
+  give(edit value, "{path}.name", :buffer, row.1, edit host)
+  give(edit value, "{path}.owner", :counted, row.2, edit host)
 }
 
 // A whole row's id, name and owner.
@@ -40,27 +55,31 @@ pub fn row_at(value: Value, path: Str) -> (u32, u64, u64) {
 // What the host was asked since the last time that this was called.
 pub fn new_calls(edit host: FakeHost) -> Text { replace(edit host.calls, []).join(", ") }
 
-// Lends `body` two values. In the first, x is (1, 10, 20), y is (2, 11, 21), e is left (3, 12, 22),
-// p is 30, q is 31 and stream is empty. The second is empty. Clones get handles from 100 on.
-// After the cleanup, only the handles in `taken` may be live.
-pub fn with_rows<E>(taken: [u64], body: fn(edit Value, edit Value, edit FakeHost) fails E) {
+// Lends `body` two empty values. Clones get handles from 100 on. After the cleanup, only the
+// handles in `taken` may be live.
+pub fn with_values<E>(taken: [u64], body: fn(edit Value, edit Value, edit FakeHost) fails E) {
   var fake = FakeHost { next_handle: 100 }
   Value.scoped(variables(), edit fake, (edit value, edit outer_host) => {
-    value.select(at("e.left"))
-    for i, row in ["x", "y", "e.left"] {
-      value.write(at("{row}.id"), u32(1 + i).le_bytes())
-      give(edit value, "{row}.name", :buffer, u64(10 + i), edit outer_host)
-      give(edit value, "{row}.owner", :counted, u64(20 + i), edit outer_host)
-    }
-
-    give(edit value, "p", :uncopyable, 30, edit outer_host)
-    give(edit value, "q", :uncopyable, 31, edit outer_host)
     Value.scoped(variables(), edit outer_host, (edit other, edit host) => {
       body(edit value, edit other, edit host)
     })
   })
 
   expect fake.live.keys() == taken
+}
+
+// The same, but in the first value x is (1, 10, 20), y is (2, 11, 21), e is left (3, 12, 22), p is
+// 30 and q is 31.
+pub fn with_rows<E>(taken: [u64], body: fn(edit Value, edit Value, edit FakeHost) fails E) {
+  with_values(taken, (edit value, edit other, edit host) => {
+    give_row(edit value, "x", (1, 10, 20), edit host)
+    give_row(edit value, "y", (2, 11, 21), edit host)
+    value.select(at("e.left"))
+    give_row(edit value, "e.left", (3, 12, 22), edit host)
+    give(edit value, "p", :uncopyable, 30, edit host)
+    give(edit value, "q", :uncopyable, 31, edit host)
+    body(edit value, edit other, edit host)
+  })
 }
 
 // A target in either value, a source in the first, and why no call accepts the two.
