@@ -1,7 +1,4 @@
-fn record_of(parts: [Layout]) -> Layout {
-  names = List.filled_by(parts.size, i => "f{i}")
-  Layout.record(List.filled_by(parts.size, i => (names[i][..], parts[i])))
-}
+import /tests/layouts { record_of }
 
 test "plain data is one bulk copy, and needs no cleanup" {
   number = Layout.choice([("small", Layout.plain(1)), ("large", Layout.plain(8))])

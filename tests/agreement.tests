@@ -1,48 +1,9 @@
 // Runs the same random calls on two real values and on the model, for random layouts.
 
-import cleanup_plans { Exhausted, FakeHost, Layout, Ownership, Place, Refusal, Value }
+import cleanup_plans { Exhausted, FakeHost, Ownership, Place, Refusal, Value }
 import random { Rng }
+import ./layouts { layout_of, random_kind }
 import ./model { Cell, Kind, Model, Trail }
-
-// Few kinds and repeated parts make it likely that steps merge.
-pub fn random_kind(edit rng: Rng, depth: Int, may_be_uncopyable: Bool) -> Kind {
-  if depth == 0 or rng.below(5) == 0 {
-    return match rng.below(8) {
-      0..=1 => :plain(rng.below(3) * 4)
-      2..=4 => :resource(:buffer, u32(rng.below(2)))
-      5 if may_be_uncopyable => :resource(:uncopyable, 0)
-      else => :resource(:counted, 0)
-    }
-  }
-
-  form = rng.below(4)
-  if form == 0 {
-    return :array(random_kind(edit rng, depth - 1, may_be_uncopyable), rng.below(4))
-  }
-
-  var parts = List<Kind>()
-  for _ in 0..rng.below(if depth == 1 and form > 1 { 14 } else { 4 }) {
-    repeated = if rng.below(3) == 0 { rng.choice(parts) } else { none }
-    parts.push(repeated else random_kind(edit rng, depth - 1, may_be_uncopyable))
-  }
-
-  if form == 1 { :choice(parts) } else { :record(parts) }
-}
-
-pub fn layout_of(kind: Kind) -> Layout {
-  parts = kind.parts()
-  names = List.filled_by(parts.size, i => "{i}")
-  named = List.filled_by(parts.size, i => (names[i][..], layout_of(parts[i])))
-  match kind {
-    :plain(size) => Layout.plain(size)
-    :resource(:buffer, number) => Layout.buffer(number)
-    :resource(:counted, number) => Layout.counted(number)
-    :resource(:uncopyable, number) => Layout.uncopyable(number)
-    :record(_) => Layout.record(named)
-    :choice(_) => Layout.choice(named)
-    :array(item, count) => Layout.array(layout_of(item), count)
-  }
-}
 
 // A part of one of the two values. The model's root is an array of both, so a trail starts with
 // the value's number.

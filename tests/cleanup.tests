@@ -1,4 +1,5 @@
 import cleanup_plans { Exhausted, FakeHost, Layout, Value }
+import ./layouts { record_of }
 import ./samples { at, fill_letter, letter, with_letter }
 
 test "a cleanup releases each resource once, in order" {
@@ -106,17 +107,16 @@ test "an empty choice's tag isn't read, though another case left its bytes there
 }
 
 test "a hole is skipped in a part whose plan is too long to splice" {
-  names = List.filled_by(9, i => "f{i}")
-  wide = Layout.record(List.filled_by(9, i => (names[i][..], Layout.counted(u32(i)))))
+  wide = record_of(List.filled_by(9, i => Layout.counted(u32(i))))
   layout = Layout.record([("id", Layout.plain(1)), ("wide", wide)])
   hole = each(0..9)
   var fake = FakeHost {}
   Value.scoped(layout, edit fake, (edit value, edit host) => {
-    for i, name in names {
-      value.put_handle(layout.place("wide.{name}"), host.make(:counted, u32(i)))
+    for i in 0..9 {
+      value.put_handle(layout.place("wide.{i}"), host.make(:counted, u32(i)))
     }
 
-    _ = value.take_handle(layout.place("wide.f{hole}"))
+    _ = value.take_handle(layout.place("wide.{hole}"))
   })
 
   expect fake.live.keys() == [u64(hole)]

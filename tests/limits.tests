@@ -2,18 +2,8 @@
 // release something that the value never owned.
 
 import cleanup_plans { Exhausted, FakeHost, FakeResource, Layout, NoSuchPart, Value }
+import ./layouts { choice_of, record_of }
 import ./rows { refusal_of }
-
-// The parts are named by their positions.
-fn record_of(parts: [Layout]) -> Layout {
-  names = List.filled_by(parts.size, i => "{i}")
-  Layout.record(List.filled_by(parts.size, i => (names[i][..], parts[i])))
-}
-
-fn choice_of(parts: [Layout]) -> Layout {
-  names = List.filled_by(parts.size, i => "{i}")
-  Layout.choice(List.filled_by(parts.size, i => (names[i][..], parts[i])))
-}
 
 test "bytes can't be written over a handle or a tag, whatever it's inside" {
   inner = each(Layout.buffer(), Layout.counted(), Layout.uncopyable(), choice_of([Layout.plain(4)]))

@@ -2,7 +2,7 @@
 
 import cleanup_plans { Layout, Ownership }
 import random
-import ./agreement { layout_of, random_kind }
+import ./layouts { layout_of, random_kind }
 import ./model { Kind }
 
 // A call to the host, and the byte and the name of each tag that it depends on.
