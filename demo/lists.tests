@@ -35,14 +35,12 @@ test "a copy of a list has its own buffers and references" {
   })
 }
 
-fn clone_and_clean_up(first: Value, edit host: ListHost) {
-  first.clone(edit host).clean_up(edit host)
-}
-
 test "a copy of a list that's one node too long fails, and is undone" {
   with_new_list(201, (first, edit host) => {
     nodes = nodes_after(first, host)
-    expect clone_and_clean_up(first, edit host) fails :too_long
+    var problem: CopyError? = none
+    first.clone(edit host).clean_up(edit host) catch CopyError(error) { problem = error }
+    expect problem == :too_long
     expect host.buffers.size == 200 and host.counts[owner] == 201
     expect nodes_after(first, host) == nodes
   })

@@ -1,5 +1,6 @@
 import cleanup_plans { Exhausted }
-import ./rows { at, new_calls, row_at, with_rows }
+import ./calls { new_calls, refusal_of }
+import ./rows { at, row_at, with_rows }
 
 test "a copy is acquired before what it replaces is released" {
   with_rows([], (edit value, edit _, edit host) => {
@@ -87,10 +88,9 @@ test "a copy with no bytes still changes the case, even of an uncopyable choice"
 test "a misused assignment of a copy is refused as a copy would be" {
   with_rows([], (edit value, edit other, edit host) => {
     for (target, part, refusal) in rows.misuses() {
-      expect rows.refusal_of(() => value.assign_copy_within(target, part, edit host)) == refusal
-      expect rows.refusal_of(() => other.assign_copy_from(target, value, part, edit host))
-        == refusal
-      expect rows.refusal_of(() => value.copy_within(target, part, edit host)) == refusal
+      expect refusal_of(() => value.assign_copy_within(target, part, edit host)) == refusal
+      expect refusal_of(() => other.assign_copy_from(target, value, part, edit host)) == refusal
+      expect refusal_of(() => value.copy_within(target, part, edit host)) == refusal
     }
 
     expect host.calls.is_empty()

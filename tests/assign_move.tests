@@ -1,5 +1,6 @@
 import cleanup_plans { FakeHost, Layout, Value }
-import ./rows { at, new_calls, row_at, with_rows }
+import ./calls { new_calls, refusal_of }
+import ./rows { at, row_at, with_rows }
 
 test "assigning by moving releases what the target still owned, and empties the source" {
   with_rows([10], (edit value, edit _, edit host) => {
@@ -79,10 +80,10 @@ test "the source can be in a choice that's inside the old case" {
 test "a misused assignment by moving is refused as a move would be" {
   with_rows([], (edit value, edit other, edit host) => {
     for (target, part, refusal) in rows.misuses() {
-      expect rows.refusal_of(() => value.assign_move_within(target, part, edit host)) == refusal
-      expect rows.refusal_of(() => other.assign_move_from(target, edit value, part, edit host))
+      expect refusal_of(() => value.assign_move_within(target, part, edit host)) == refusal
+      expect refusal_of(() => other.assign_move_from(target, edit value, part, edit host))
         == refusal
-      expect rows.refusal_of(() => value.move_within(target, part)) == refusal
+      expect refusal_of(() => value.move_within(target, part)) == refusal
     }
 
     expect host.calls.is_empty() and row_at(value, "y") == (2, 11, 21)

@@ -1,5 +1,6 @@
 import cleanup_plans { Exhausted, Place, Refusal }
-import ./rows { at, give, give_row, most_items, new_calls, refusal_of, row_at, with_values }
+import ./calls { new_calls, refusal_of }
+import ./rows { at, give, give_row, most_items, row_at, with_values }
 
 test "each item in a range gets its own copy" {
   with_values([], (edit value, edit other, edit host) => {

@@ -1,9 +1,6 @@
 import cleanup_plans { Exhausted, FakeHost, Host, Layout, Refusal, Value }
+import ./calls { clone_and_clean_up }
 import ./samples { at, fill_letter, letter, with_letter }
-
-fn clone_and_clean_up<H: Host>(value: Value, edit host: H) {
-  value.clone(edit host).clean_up(edit host)
-}
 
 test "a copy has its own buffers, and shares the counted handles" {
   fake = with_letter((edit value, edit outer_host) => {

@@ -2,8 +2,8 @@
 // release something that the value never owned.
 
 import cleanup_plans { Exhausted, FakeHost, FakeResource, Layout, NoSuchPart, Value }
+import ./calls { clone_and_clean_up }
 import ./layouts { choice_of, record_of }
-import ./rows { refusal_of }
 
 test "bytes can't be written over a handle or a tag, whatever it's inside" {
   inner = each(Layout.buffer(), Layout.counted(), Layout.uncopyable(), choice_of([Layout.plain(4)]))
@@ -34,7 +34,7 @@ test "neighbors of one size keep their own nested plans" {
       }
     }
 
-    value.clone(edit host).clean_up(edit host)
+    clone_and_clean_up(value, edit host)
   })
 
   expect fake.live.is_empty()
@@ -97,7 +97,7 @@ test "a tag keeps more than its low bytes" {
     if is_counted { value.put_handle(case, host.make(:counted)) } else { value.write(case, [7; 8]) }
     expect value.selected(layout.place()) == last
     expect value.status(layout.place("0")) == :inactive
-    value.clone(edit host).clean_up(edit host)
+    clone_and_clean_up(value, edit host)
   })
 
   expect fake.calls.join(", ") == if is_counted { "retain 0, release 0, release 0" } else { "" }
@@ -109,7 +109,7 @@ test "a choice with no cases is always empty" {
   var fake = FakeHost {}
   Value.scoped(layout, edit fake, (edit value, edit host) => {
     expect value.status(layout.place()) == :empty and value.selected(layout.place()) is none
-    expect refusal_of(() => value.clone(edit host).clean_up(edit host)) == :not_whole
+    expect clone_and_clean_up(value, edit host) fails :not_whole
     value.clear(layout.place(), edit host)
   })
 
@@ -126,7 +126,7 @@ test "an array of no buffers is always whole, but isn't plain" {
     expect value.status(layout.place()) == :whole
     expect value.read(layout.place()) fails :not_plain
     expect value.write(layout.place(), []) fails :not_plain
-    value.clone(edit host).clean_up(edit host)
+    clone_and_clean_up(value, edit host)
   })
 
   expect fake.calls.is_empty()
@@ -137,7 +137,7 @@ test "an array of no uncopyable resources is whole, but can't be copied" {
   var fake = FakeHost {}
   Value.scoped(layout, edit fake, (edit value, edit host) => {
     expect value.status(layout.place()) == :whole
-    expect refusal_of(() => value.clone(edit host).clean_up(edit host)) == :uncopyable
+    expect clone_and_clean_up(value, edit host) fails :uncopyable
   })
 
   expect fake.calls.is_empty()

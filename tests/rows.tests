@@ -1,6 +1,6 @@
 // The values that the tests of assignments, ranges and swaps share.
 
-import cleanup_plans { Exhausted, FakeHost, FakeResource, Layout, Ownership, Place, Refusal, Value }
+import cleanup_plans { FakeHost, FakeResource, Layout, Ownership, Place, Refusal, Value }
 
 pub const most_items = 1 << 56
 
@@ -52,9 +52,6 @@ pub fn row_at(value: Value, path: Str) -> (u32, u64, u64) {
   (id, value.handle(at("{path}.name")), value.handle(at("{path}.owner")))
 }
 
-// What the host was asked since the last time that this was called.
-pub fn new_calls(edit host: FakeHost) -> Text { replace(edit host.calls, []).join(", ") }
-
 // Lends `body` two empty values. Clones get handles from 100 on. After the cleanup, only the
 // handles in `taken` may be live.
 pub fn with_values<E>(taken: [u64], body: fn(edit Value, edit Value, edit FakeHost) fails E) {
@@ -100,9 +97,4 @@ pub fn misuses() -> List<(Place, Place, Refusal)> {
     (at("x"), at("e.other"), :inactive),
     (at("e.other"), at("e.other"), :inactive),
   ]
-}
-
-pub fn refusal_of(call: fn() fails Refusal | Exhausted) -> Refusal? {
-  call() catch Refusal(refusal) { return refusal }
-  none
 }

@@ -1,4 +1,5 @@
-import ./rows { at, give, new_calls, row_at, with_rows }
+import ./calls { new_calls, refusal_of }
+import ./rows { at, give, row_at, with_rows }
 
 test "uncopyable resources can be swapped" {
   with_rows([], (edit value, edit _, edit host) => {
@@ -54,8 +55,8 @@ test "a swap needs two active places of one layout, and never selects a case" {
     expect value.swap_within(at("e.other"), at("y")) fails :inactive
     expect value.swap_within(at("e.other"), at("e.left")) fails :inactive
     for (one, another, refusal) in rows.misuses() {
-      expect rows.refusal_of(() => value.swap_within(one, another)) == refusal
-      expect rows.refusal_of(() => other.swap_with(one, edit value, another)) == refusal
+      expect refusal_of(() => value.swap_within(one, another)) == refusal
+      expect refusal_of(() => other.swap_with(one, edit value, another)) == refusal
     }
 
     expect row_at(value, "y") == (2, 11, 21) and row_at(value, "e.left") == (3, 12, 22)
