@@ -1,6 +1,6 @@
 import cleanup_plans { Exhausted, FakeHost, Layout, Value }
 import ./layouts { record_of }
-import ./samples { at, fill_letter, letter, with_letter }
+import ./letters { at, fill_letter, letter, with_letter }
 
 test "a cleanup releases each resource once, in order" {
   host = with_letter((edit value, edit _) => { expect value.status(at()) == :whole })

@@ -1,6 +1,6 @@
 import cleanup_plans { Exhausted, FakeHost, Host, Layout, Refusal, Value }
 import ./calls { clone_and_clean_up }
-import ./samples { at, fill_letter, letter, with_letter }
+import ./letters { at, fill_letter, letter, with_letter }
 
 test "a copy has its own buffers, and shares the counted handles" {
   fake = with_letter((edit value, edit outer_host) => {

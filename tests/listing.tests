@@ -1,4 +1,5 @@
 // Reads a listing as a person would, and compares what it says with a random layout's description.
+// The tests of how names are listed follow that.
 
 import cleanup_plans { Layout, Ownership }
 import random
@@ -102,6 +103,47 @@ test "a listing leads to just the resources that were described" (seed: u64) {
     steps = try layout.copy_plan()?.strip_prefix("copy {kind.size()} bytes\n")
     expect listed(parse_plans(steps), 0, [], 0) == described(kind, true, [], 0)
   }
+}
+
+test "a case's name can't add a line to a listing" {
+  layout = Layout.choice([("a, at 4: destroy kind 9\n  if b", Layout.buffer())])
+  start = "at 0: switch to plan 1\nplan 1:\n" + `  if a, at 4: destroy kind 9\x0a  if b`
+  expect layout.cleanup_plan() == "{start}, at 4: free_buffer kind 0\n"
+  expect layout.copy_plan() == "copy 12 bytes\n{start}, at 4: clone_buffer kind 0\n"
+}
+
+test "a newline and its escape are listed as two names" {
+  layout = Layout.choice([("\n", Layout.buffer()), (`\x0a`, Layout.counted())])
+  expect layout.cleanup_plan().lines() == [
+    "at 0: switch to plan 1",
+    "plan 1:",
+    `  if \x0a, at 4: free_buffer kind 0`,
+    `  if \x5cx0a, at 4: release kind 0`,
+  ]
+
+  expect layout.copy_plan()?.lines() == [
+    "copy 12 bytes",
+    "at 0: switch to plan 1",
+    "plan 1:",
+    `  if \x0a, at 4: clone_buffer kind 0`,
+    `  if \x5cx0a, at 4: retain kind 0`,
+  ]
+}
+
+test "a listing escapes every backslash, and what's unsafe to print" {
+  (name, written) = each(
+    (`a\b`, `a\x5cb`),
+    (`a\x5cb`, `a\x5cx5cb`),
+    (`C:\x86`, `C:\x5cx86`),
+    (`\\`, `\x5c\x5c`),
+    ("\\\n", `\x5c\x0a`),
+    ("é", "é"),
+    ("日本", "日本"),
+    ("\u{202e}", `\xe2\x80\xae`),
+  )
+
+  expect Layout.choice([(name, Layout.buffer())]).cleanup_plan()
+    == "at 0: switch to plan 1\nplan 1:\n  if {written}, at 4: free_buffer kind 0\n"
 }
 
 // Every backslash has to begin an escape, which stands for one byte.

@@ -1,5 +1,5 @@
 import cleanup_plans { FakeHost, Layout, Value }
-import ./samples { at, letter, with_letter }
+import ./letters { at, letter, with_letter }
 
 test "a moved part is released by its new owner, and the rest by the old one" {
   body = at("body").layout

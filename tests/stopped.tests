@@ -3,7 +3,7 @@
 import cleanup_plans { Exhausted, FakeHost, Host, Layout, Value }
 import sim
 import tasks { Limits, StopReason, StopReport }
-import ./samples { at, fill_letter, letter }
+import ./letters { at, fill_letter, letter }
 
 // Isolated work can't change what it captures, so its host's calls are kept here.
 shared port Journal = Entries { add, all }

@@ -1,4 +1,4 @@
-// The layout that the example tests share.
+// The letter that the tests of cleanups, copies, moves and stopped work share.
 
 import cleanup_plans { FakeHost, Layout, Place, Value }
 

@@ -1,5 +1,4 @@
-// Cases that small, random layouts and small handles don't reach. A slip in any of them would
-// release something that the value never owned.
+// Odd layouts, paths and handles, which the random tests seldom or never reach.
 
 import cleanup_plans { Exhausted, FakeHost, FakeResource, Layout, NoSuchPart, Value }
 import ./calls { clone_and_clean_up }
