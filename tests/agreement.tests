@@ -120,97 +120,76 @@ fn World.clear(edit self, site: Site) {
     == outcome(() => @model.clear(site.trail, edit @model_host))
 }
 
-fn World.move_part(edit self, target: Site, source: Site) {
-  (to, from) = (target.trail[0], source.trail[0])
-  ending = outcome(() => if to == from {
-    @values[to].move_within(target.place, source.place)
-  } else {
-    @values.edit_two(
-      to,
-      from,
-      (receiver, giver) => receiver.move_from(target.place, edit giver, source.place),
-    )
-  })
+// A call on two places, which has one form within a value and another between two.
+type Transfer =
+  | move_part
+  | copy_part
+  | assign_copy
+  | assign_move
+  | assign_range(Int, Int)
+  | swap_parts
 
-  expect ending == outcome(() => @model.move_part(target.trail, source.trail))
-}
-
-fn World.copy_part(edit self, target: Site, source: Site) {
+fn World.transfer(edit self, call: Transfer, target: Site, source: Site) {
   (to, from) = (target.trail[0], source.trail[0])
   before = copy @host.live
   ending = outcome(() => if to == from {
-    @values[to].copy_within(target.place, source.place, edit @host)
-  } else {
-    @values.edit_two(
-      to,
-      from,
-      (receiver, giver) => receiver.copy_from(target.place, giver, source.place, edit @host),
-    )
-  })
-
-  expect ending == outcome(() => @model.copy_part(target.trail, source.trail, edit @model_host))
-  if ending != :done { expect @host.live == before }
-}
-
-fn World.assign_copy(edit self, target: Site, source: Site) {
-  (to, from) = (target.trail[0], source.trail[0])
-  before = copy @host.live
-  ending = outcome(() => if to == from {
-    @values[to].assign_copy_within(target.place, source.place, edit @host)
-  } else {
-    @values.edit_two(
-      to,
-      from,
-      (receiver, giver) => receiver.assign_copy_from(target.place, giver, source.place, edit @host),
-    )
-  })
-
-  expect ending == outcome(() => @model.assign_copy(target.trail, source.trail, edit @model_host))
-  if ending != :done { expect @host.live == before }
-}
-
-fn World.assign_range(edit self, array: Site, start: Int, end: Int, source: Site) {
-  (to, from) = (array.trail[0], source.trail[0])
-  before = copy @host.live
-  ending = outcome(() => if to == from {
-    @values[to].assign_range_within(array.place, start, end, source.place, edit @host)
+    call.make_within(edit @values[to], target.place, source.place, edit @host)
   } else {
     @values.edit_two(to, from, (receiver, giver) => {
-      receiver.assign_range_from(array.place, start, end, giver, source.place, edit @host)
+      call.make_between(edit receiver, target.place, edit giver, source.place, edit @host)
     })
   })
 
   expect ending
-    == outcome(() => @model.assign_range(array.trail, start, end, source.trail, edit @model_host))
+    == outcome(() => call.make_on_model(edit @model, target.trail, source.trail, edit @model_host))
   if ending != :done { expect @host.live == before }
 }
 
-fn World.assign_move(edit self, target: Site, source: Site) {
-  (to, from) = (target.trail[0], source.trail[0])
-  ending = outcome(() => if to == from {
-    @values[to].assign_move_within(target.place, source.place, edit @host)
-  } else {
-    @values.edit_two(to, from, (receiver, giver) => {
-      receiver.assign_move_from(target.place, edit giver, source.place, edit @host)
-    })
-  })
-
-  expect ending == outcome(() => @model.assign_move(target.trail, source.trail, edit @model_host))
+fn Transfer.make_within(self, edit value: Value, target: Place, part: Place, edit host: FakeHost) {
+  match self {
+    :move_part => value.move_within(target, part)
+    :copy_part => value.copy_within(target, part, edit host)
+    :assign_copy => value.assign_copy_within(target, part, edit host)
+    :assign_move => value.assign_move_within(target, part, edit host)
+    :assign_range(start, end) => value.assign_range_within(target, start, end, part, edit host)
+    :swap_parts => value.swap_within(target, part)
+  }
 }
 
-fn World.swap_parts(edit self, one: Site, other: Site) {
-  (to, from) = (one.trail[0], other.trail[0])
-  ending = outcome(() => if to == from {
-    @values[to].swap_within(one.place, other.place)
-  } else {
-    @values.edit_two(
-      to,
-      from,
-      (first, second) => first.swap_with(one.place, edit second, other.place),
-    )
-  })
+fn Transfer.make_between(
+  self,
+  edit value: Value,
+  target: Place,
+  edit source: Value,
+  part: Place,
+  edit host: FakeHost,
+) {
+  match self {
+    :move_part => value.move_from(target, edit source, part)
+    :copy_part => value.copy_from(target, source, part, edit host)
+    :assign_copy => value.assign_copy_from(target, source, part, edit host)
+    :assign_move => value.assign_move_from(target, edit source, part, edit host)
+    :assign_range(start, end) =>
+      value.assign_range_from(target, start, end, source, part, edit host)
+    :swap_parts => value.swap_with(target, edit source, part)
+  }
+}
 
-  expect ending == outcome(() => @model.swap_parts(one.trail, other.trail))
+fn Transfer.make_on_model(
+  self,
+  edit model: Model,
+  target: Trail,
+  part: Trail,
+  edit host: FakeHost,
+) {
+  match self {
+    :move_part => model.move_part(target, part)
+    :copy_part => model.copy_part(target, part, edit host)
+    :assign_copy => model.assign_copy(target, part, edit host)
+    :assign_move => model.assign_move(target, part, edit host)
+    :assign_range(start, end) => model.assign_range(target, start, end, part, edit host)
+    :swap_parts => model.swap_parts(target, part)
+  }
 }
 
 // Replaces the second value with a clone of the first.
@@ -288,8 +267,8 @@ fn World.take_turn(edit self, sites: [Site], edit rng: Rng) {
     3 => if rng.choice(sites.filter(site => site.kind is :resource(_, _))) is some(site) {
       @take_handle(site)
     }
-    4..=5 => @move_part(target, source)
-    6..=8 => @copy_part(target, source)
+    4..=5 => @transfer(:move_part, target, source)
+    6..=8 => @transfer(:copy_part, target, source)
     else => @clone(sites[sites.size / 2])
   }
 }
@@ -313,9 +292,9 @@ fn World.take_overwriting_turn(edit self, sites: [Site], edit rng: Rng) {
   if rng.below(4) > 0 { @fill(source, edit rng) }
 
   match rng.below(3) {
-    0 => @assign_copy(target, source)
-    1 => @assign_move(target, source)
-    else => @swap_parts(target, source)
+    0 => @transfer(:assign_copy, target, source)
+    1 => @transfer(:assign_move, target, source)
+    else => @transfer(:swap_parts, target, source)
   }
 }
 
@@ -334,7 +313,7 @@ fn World.take_range_turn(edit self, sites: [Site], edit rng: Rng) {
 
   start = if rng.below(3) > 0 { 0 } else { rng.below(items.size + 3) - 1 }
   end = if rng.below(3) > 0 { items.size } else { rng.below(items.size + 3) - 1 }
-  @assign_range(array, start, end, source)
+  @transfer(:assign_range(start, end), array, source)
 }
 
 fn run_world(seed: u64) {
