@@ -165,9 +165,8 @@ pub fn Value.read(self, place: Place) -> [u8] fails Refusal {
 // Gives the value a resource to own. If that's refused, the resource is still yours.
 pub fn Value.put_handle(edit self, place: Place, handle: u64) fails Refusal {
   claim if fails { identical(self, old self) }
-  claim if succeeds { (old self).holds_none(place) and @holds_all(place) }
   claim succeeds == (place.layout.shape.form is :resource(_) and (old self).has_empty(place))
-  claim if succeeds { @memory().handle(place.at) == handle }
+  claim if succeeds { @holds_all(place) and @memory().handle(place.at) == handle }
   claim @differs_only_at(old self, place)
   claim if succeeds and (old self).can_judge(place) {
     @has_traded(old self, [], held_as(place, handle))
@@ -194,9 +193,11 @@ pub fn Value.handle(self, place: Place) -> u64 fails Refusal {
 // Moves a resource out of the value. It's then yours to release.
 pub fn Value.take_handle(edit self, place: Place) -> u64 fails Refusal {
   claim if fails { identical(self, old self) }
-  claim if succeeds { (old self).holds_all(place) and @holds_none(place) }
   claim succeeds == (place.layout.shape.form is :resource(_) and (old self).has_whole(place))
-  claim if succeeds { result == (old self).memory().handle(place.at) }
+  claim if succeeds {
+    @holds_none(place) and result == (old self).memory().handle(place.at)
+  }
+
   claim @bytes == old @bytes and @keeps_other_flags(old self, place)
   claim if succeeds and (old self).can_judge(place) {
     @has_traded(old self, held_as(place, result), [])
@@ -248,9 +249,8 @@ pub fn Value.selected(self, choice: Place) -> Int? fails Refusal {
 // Moves a whole part of `source` to an empty place in this value, and leaves that part empty.
 pub fn Value.move_from(edit self, target: Place, edit source: Value, part: Place) fails Refusal {
   claim if fails { identical(self, old self) and identical(source, old source) }
-  claim if succeeds { (old source).holds_all(part) and source.holds_none(part) }
-  claim if succeeds { (old self).holds_none(target) and @holds_all(target) }
   claim succeeds == can_transfer(old self, target, old source, part)
+  claim if succeeds { source.holds_none(part) and @holds_all(target) }
   claim if succeeds and identical(target.layout, part.layout) {
     @view(target).is_same_as((old source).view(part))
   }
@@ -278,9 +278,8 @@ pub fn Value.move_from(edit self, target: Place, edit source: Value, part: Place
 // Like `move_from`, between two places of one value.
 pub fn Value.move_within(edit self, target: Place, part: Place) fails Refusal {
   claim if fails { identical(self, old self) }
-  claim if succeeds { (old self).holds_all(part) and @holds_none(part) }
-  claim if succeeds { (old self).holds_none(target) and @holds_all(target) }
   claim succeeds == can_transfer(old self, target, old self, part)
+  claim if succeeds { @holds_none(part) and @holds_all(target) }
   claim if succeeds and identical(target.layout, part.layout) {
     @view(target).is_same_as((old self).view(part))
   }
@@ -308,13 +307,12 @@ pub fn Value.move_within(edit self, target: Place, part: Place) fails Refusal {
 
 // Returns a copy of a whole value. If the host fails, what the copy had acquired is released.
 pub fn Value.clone<H: Host>(self, edit host: H) -> Value fails Refusal | H.Failure {
-  claim if not @layout.is_copyable() { fails }
   claim if fails Refusal(_) { identical(host, old host) }
+  claim (fails Refusal(_)) == not (@layout.is_copyable() and @whole().holds_all())
   claim if succeeds {
-    every flag in 0..@layout.shape.flag_count { @flags.is_set(flag) and result.flags.is_set(flag) }
+    identical(result.layout, @layout) and result.whole().holds_all()
   }
 
-  claim (fails Refusal(_)) == not (@layout.is_copyable() and @whole().holds_all())
   claim if plan.has_no_collision(@layout) {
     (was, now) = ((old host).history(), host.history())
     if succeeds {
@@ -342,15 +340,10 @@ pub fn Value.clone<H: Host>(self, edit host: H) -> Value fails Refusal | H.Failu
 // had acquired is released, and the place is still empty.
 pub fn Value.copy_from<H: Host>(edit self, target: Place, source: Value, part: Place, edit host: H)
     fails Refusal | H.Failure {
-  claim if not part.layout.is_copyable() { fails }
   claim if fails Refusal(_) { identical(self, old self) and identical(host, old host) }
-  claim if fails { identical(@flags, old @flags) }
-  claim if succeeds {
-    source.holds_all(part) and (old self).holds_none(target) and @holds_all(target)
-  }
-
   claim (fails Refusal(_))
     == not (part.layout.is_copyable() and can_transfer(old self, target, source, part))
+  claim if succeeds { @holds_all(target) } else { identical(@flags, old @flags) }
   claim @differs_only_at(old self, target)
   claim if can_judge_transfer(old self, target, source, part) {
     (was, now) = ((old host).history(), host.history())
@@ -381,15 +374,10 @@ pub fn Value.copy_from<H: Host>(edit self, target: Place, source: Value, part: P
 // Like `copy_from`, between two places of one value.
 pub fn Value.copy_within<H: Host>(edit self, target: Place, part: Place, edit host: H)
     fails Refusal | H.Failure {
-  claim if not part.layout.is_copyable() { fails }
   claim if fails Refusal(_) { identical(self, old self) and identical(host, old host) }
-  claim if fails { identical(@flags, old @flags) }
-  claim if succeeds {
-    (old self).holds_all(part) and (old self).holds_none(target) and @holds_all(target)
-  }
-
   claim (fails Refusal(_))
     == not (part.layout.is_copyable() and can_transfer(old self, target, old self, part))
+  claim if succeeds { @holds_all(target) } else { identical(@flags, old @flags) }
   claim @differs_only_at(old self, target)
   claim if can_judge_transfer(old self, target, old self, part) {
     (was, now) = ((old host).history(), host.history())
