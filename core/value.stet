@@ -3,9 +3,14 @@
 // The flags are kept so that a part is whole just when all of its flags are set, and empty just
 // when none is. For that, selecting a case also sets the flags that only longer cases would use.
 // The bytes of an empty part mean nothing, and may still hold handles that it no longer owns.
+//
+// This file has the calls on one place. Moves, copies, assignments, ranges and swaps each have a
+// part of their own. The claims' terms are in value_rules.stet, memory.stet defines what a value
+// owns, and lifetime.stet adds the claims up for a series of calls.
 
-part value_assign, value_range, value_rules, value_swap
-part proofs/value, proofs/value_assign, proofs/value_range, proofs/value_swap
+part value_assign, value_copy, value_move, value_range, value_rules, value_swap
+part proofs/value, proofs/value_assign, proofs/value_copy, proofs/value_move
+part proofs/value_range, proofs/value_swap
 
 import ./flags { Flags }
 import ./history { History, Reference, grows_by }
@@ -244,173 +249,6 @@ pub fn Value.selected(self, choice: Place) -> Int? fails Refusal {
   if choice.layout.shape.form is not :choice(_) { fail :not_choice }
   @check_active(choice)
   if @flags.has(choice.flag) { Int(@bytes.load_le32(choice.at)) } else { none }
-}
-
-// Moves a whole part of `source` to an empty place in this value, and leaves that part empty.
-pub fn Value.move_from(edit self, target: Place, edit source: Value, part: Place) fails Refusal {
-  claim if fails { identical(self, old self) and identical(source, old source) }
-  claim succeeds == can_transfer(old self, target, old source, part)
-  claim if succeeds { source.holds_none(part) and @holds_all(target) }
-  claim if succeeds and identical(target.layout, part.layout) {
-    @view(target).is_same_as((old source).view(part))
-  }
-
-  claim @differs_only_at(old self, target)
-  claim identical(source.layout, (old source).layout)
-  claim source.bytes == (old source).bytes and source.keeps_other_flags(old source, part)
-  claim if succeeds and can_judge_transfer(old self, target, old source, part) {
-    moved = (old source).view(part).references()
-    source.has_traded(old source, moved, []) and @has_traded(old self, [], moved)
-  }
-
-  check_transfer(self, target, source, part)
-  @bytes[target.at..target.end()].copy_from(source.bytes[part.at..part.end()])
-  source.mark(part, false)
-  @mark(target, true)
-  proof if can_judge_transfer(old self, target, old source, part) {
-    place_is_inside(old source, part)
-    place_is_replaced(old source, source, part)
-    place_is_replaced(old self, self, target)
-    view.same_owns_same(@view(target), (old source).view(part))
-  }
-}
-
-// Like `move_from`, between two places of one value.
-pub fn Value.move_within(edit self, target: Place, part: Place) fails Refusal {
-  claim if fails { identical(self, old self) }
-  claim succeeds == can_transfer(old self, target, old self, part)
-  claim if succeeds { @holds_none(part) and @holds_all(target) }
-  claim if succeeds and identical(target.layout, part.layout) {
-    @view(target).is_same_as((old self).view(part))
-  }
-
-  claim view.differ_only_in(@bytes, old @bytes, target.at, target.end())
-  claim every flag in 0..@flags.room() {
-    has_flag(target, flag)
-      or has_flag(part, flag)
-      or @flags.is_set(flag) == (old @flags).is_set(flag)
-  }
-
-  claim if succeeds and can_judge_transfer(old self, target, old self, part) {
-    @has_traded(old self, [], [])
-  }
-
-  check_transfer(self, target, self, part)
-  @bytes.copy_items(part.at, target.at, target.layout.size())
-  @mark(part, false)
-  spec emptied = @flags
-  @mark(target, true)
-  proof if can_judge_transfer(old self, target, old self, part) {
-    move_keeps_all(old self, emptied, self, target, part)
-  }
-}
-
-// Returns a copy of a whole value. If the host fails, what the copy had acquired is released.
-pub fn Value.clone<H: Host>(self, edit host: H) -> Value fails Refusal | H.Failure {
-  claim if fails Refusal(_) { identical(host, old host) }
-  claim (fails Refusal(_)) == not (@layout.is_copyable() and @whole().holds_all())
-  claim if succeeds {
-    identical(result.layout, @layout) and result.whole().holds_all()
-  }
-
-  claim if plan.has_no_collision(@layout) {
-    (was, now) = ((old host).history(), host.history())
-    if succeeds {
-      run.was_copied(result.whole(), @whole(), was, now) and if @is_sound() { result.is_sound() }
-    } else {
-      history.is_undone(@whole().references(), was, now)
-    }
-  }
-
-  if not @layout.is_copyable() { fail :uncopyable }
-  if not @flags.are_all(0, @layout.shape.flag_count, true) { fail :not_whole }
-
-  proof view.same_owns_same(view.of_bytes(@layout, @bytes), @whole())
-  var bytes = copy @bytes
-  run.acquire_all(@layout, @bytes, edit bytes, edit host)
-  twin = Value { layout: @layout, bytes, flags: @flags }
-  proof if plan.has_no_collision(@layout) {
-    clone_is_in_place(self, twin, (old host).history(), host.history())
-  }
-
-  twin
-}
-
-// Copies a whole part of `source` to an empty place in this value. If the host fails, what the copy
-// had acquired is released, and the place is still empty.
-pub fn Value.copy_from<H: Host>(edit self, target: Place, source: Value, part: Place, edit host: H)
-    fails Refusal | H.Failure {
-  claim if fails Refusal(_) { identical(self, old self) and identical(host, old host) }
-  claim (fails Refusal(_))
-    == not (part.layout.is_copyable() and can_transfer(old self, target, source, part))
-  claim if succeeds { @holds_all(target) } else { identical(@flags, old @flags) }
-  claim @differs_only_at(old self, target)
-  claim if can_judge_transfer(old self, target, source, part) {
-    (was, now) = ((old host).history(), host.history())
-    if succeeds {
-      run.was_copied(@view(target), source.view(part), was, now)
-        and @has_traded(old self, [], @view(target).references())
-    } else {
-      history.is_undone(source.view(part).references(), was, now) and @has_traded(old self, [], [])
-    }
-  } by {
-    if (old self).is_active(target) { place_is_replaced(old self, self, target) }
-  }
-
-  if not part.layout.is_copyable() { fail :uncopyable }
-  check_transfer(self, target, source, part)
-  proof if source.can_judge(part) {
-    place_is_inside(source, part)
-    bytes_own_the_same(source, part)
-  }
-
-  run.duplicate(target.layout, source.bytes, part.at, edit @bytes, target.at, edit host)
-  @mark(target, true)
-  proof if can_judge_transfer(old self, target, source, part) {
-    copy_is_in_place(old self, self, target, source, part, (old host).history(), host.history())
-  }
-}
-
-// Like `copy_from`, between two places of one value.
-pub fn Value.copy_within<H: Host>(edit self, target: Place, part: Place, edit host: H)
-    fails Refusal | H.Failure {
-  claim if fails Refusal(_) { identical(self, old self) and identical(host, old host) }
-  claim (fails Refusal(_))
-    == not (part.layout.is_copyable() and can_transfer(old self, target, old self, part))
-  claim if succeeds { @holds_all(target) } else { identical(@flags, old @flags) }
-  claim @differs_only_at(old self, target)
-  claim if can_judge_transfer(old self, target, old self, part) {
-    (was, now) = ((old host).history(), host.history())
-    if succeeds {
-      run.was_copied(@view(target), (old self).view(part), was, now)
-        and @has_traded(old self, [], @view(target).references())
-    } else {
-      history.is_undone((old self).view(part).references(), was, now)
-        and @has_traded(old self, [], [])
-    }
-  } by {
-    if (old self).is_active(target) { place_is_replaced(old self, self, target) }
-  }
-
-  claim if can_judge_transfer(old self, target, old self, part)
-      and can_transfer(old self, target, old self, part) {
-    @view(part).is_same_as((old self).view(part))
-  } by {
-    source_is_kept(old self, self, target, part)
-  }
-
-  if not part.layout.is_copyable() { fail :uncopyable }
-  check_transfer(self, target, self, part)
-  proof if @can_judge(part) {
-    place_is_inside(self, part)
-    bytes_own_the_same(self, part)
-  }
-
-  run.duplicate_within(target.layout, edit @bytes, part.at, target.at, edit host)
-  @mark(target, true)
-  proof if can_judge_transfer(old self, target, old self, part) {
-    copy_is_in_place(old self, self, target, old self, part, (old host).history(), host.history())
-  }
 }
 
 // A whole part and an empty one can't overlap, unless they have no bytes.
