@@ -87,18 +87,18 @@ fn time_many(
   fill: fn(edit Value, Place, edit Counter) fails cleanup_plans.Refusal | cleanup_plans.NoSuchPart,
 ) {
   layout = Layout.array(item, rows)
-  whole = layout.place()
+  root = layout.place()
   Value.scoped(layout, edit counter, (edit value, edit host) => {
-    time("find and fill one of the {name}", rows, i => fill(edit value, whole.item(i), edit host))
+    time("find and fill one of the {name}", rows, i => fill(edit value, root.item(i), edit host))
     time("clone and clean up a million {name}", 20, _ => value.clone(edit host).clean_up(edit host))
 
-    first = whole.item(0)
+    first = root.item(0)
     time("assign to a range of seven {name}", rows, _ => {
-      value.assign_range_within(whole, 2, 9, first, edit host)
+      value.assign_range_within(root, 2, 9, first, edit host)
     })
 
     time("assign to a range of a million {name}", 20, _ => {
-      value.assign_range_within(whole, 0, rows, first, edit host)
+      value.assign_range_within(root, 0, rows, first, edit host)
     })
   })
 }

@@ -32,7 +32,7 @@ internal data Shape {
   steps: List<Step>,
 }
 
-// A hash of a whole description. Layouts share their parts, so comparing two of them part by part
+// A hash of an entire description. Layouts share their parts, so comparing two of them part by part
 // could take exponential time.
 internal type Digest = [u8; 32]
 
@@ -224,7 +224,7 @@ pub fn Layout.is_copyable(self) -> Bool { @shape.is_copyable }
 pub fn Layout.is_same(self, other: Layout) -> Bool { @shape.digest == other.shape.digest }
 
 // Finds a part by a path of fields, cases and items, such as "rows.3.cell.text". With no path, it's
-// the whole value.
+// the entire value.
 pub fn Layout.place(self, path: Str = "") -> Place fails NoSuchPart {
   claim never panics
   claim if place.site_at(self, path) is some(site) {

@@ -4,7 +4,7 @@ import ./layout { Digest, Layout, Part }
 import ./memory { Memory }
 import ./site { Site }
 
-// A field, a case or an item at any depth, or a whole value. It works with every value of the
+// A field, a case or an item at any depth, or an entire value. It works with every value of the
 // layout that it came from.
 pub type Place {
   internal readonly root: Digest,
@@ -43,7 +43,7 @@ NoSuchPart is Shown {
 }
 
 internal fn find(root: Layout, path: Str) -> Place fails NoSuchPart {
-  var place = Place { root: root.shape.digest, layout: root, site: proof_only(:whole(root)) }
+  var place = Place { root: root.shape.digest, layout: root, site: proof_only(:top(root)) }
   if path.is_empty() { return place }
   for name in path.split('.') {
     invariant identical(followed(place.site, _rest.remaining()), site_at(root, path))
@@ -156,7 +156,7 @@ spec fn is_named(layout: Layout, i: Int, name: Str) -> Bool {
 
 // Where a dotted path leads, if anywhere.
 internal spec fn site_at(root: Layout, path: Str) -> Site? {
-  followed(:whole(root), if path.is_empty() { [] } else { path.bytes.parts('.') })
+  followed(:top(root), if path.is_empty() { [] } else { path.bytes.parts('.') })
 }
 
 spec fn followed(site: Site, names: [List<u8>]) -> Site? {

@@ -21,10 +21,10 @@ test "a path goes through fields, items and cases" {
 }
 
 test "a place can also be reached a step at a time" {
-  whole = sample().place()
-  expect whole.layout.is_same(sample())
-  expect whole.part("cells").item(1).part("pair").is_same(sample().place("cells.1.pair"))
-  expect whole.part("a.b").layout.size() == 1
+  root = sample().place()
+  expect root.layout.is_same(sample())
+  expect root.part("cells").item(1).part("pair").is_same(sample().place("cells.1.pair"))
+  expect root.part("a.b").layout.size() == 1
 }
 
 test "a part that isn't there is named in the failure" {

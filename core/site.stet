@@ -8,19 +8,19 @@ import ./memory { Memory }
 import ./plan
 import ./view { View }
 
-// A whole layout, or the field, case or item at a position in another site.
-internal spec type Site = whole(Layout) | inside(Site, Int)
+// An entire layout, or the field, case or item at a position in another site.
+internal spec type Site = top(Layout) | inside(Site, Int)
 
 internal spec fn Site.root(self) -> Layout {
   match self {
-    :whole(root) => root
+    :top(root) => root
     :inside(parent, _) => parent.root()
   }
 }
 
 internal spec fn Site.layout(self) -> Layout {
   match self {
-    :whole(root) => root
+    :top(root) => root
     :inside(parent, i) => {
       shape = parent.layout().shape
       if 0 <= i < shape.part_count() { shape.part(i) } else { parent.layout() }
@@ -47,7 +47,7 @@ internal spec fn Site.view(self, memory: Memory) -> View {
 // Every case on the way there is selected.
 internal spec fn Site.is_active(self, memory: Memory) -> Bool {
   match self {
-    :whole(_) => true
+    :top(_) => true
     :inside(parent, i) => parent.is_active(memory) and parent.view(memory).has_part(i)
   }
 }

@@ -56,9 +56,9 @@ Refusal is Shown {
 
 // A value with nothing initialized.
 pub fn Value.new(layout: Layout) -> Value {
-  claim identical(result.layout, layout) and result.whole().holds_none()
-  claim result.is_sound() and result.whole().references().size == 0 by {
-    view.owns_nothing(result.whole())
+  claim identical(result.layout, layout) and result.root_view().holds_none()
+  claim result.is_sound() and result.root_view().references().size == 0 by {
+    view.owns_nothing(result.root_view())
   }
 
   Value {
@@ -71,7 +71,7 @@ pub fn Value.new(layout: Layout) -> Value {
 // Releases all that the value still owns, and ends it.
 pub fn Value.clean_up<H: Host>(take self, edit host: H) {
   claim if plan.has_no_collision(@layout) {
-    grows_by((old host).history(), host.history(), History { released: @whole().references() })
+    grows_by((old host).history(), host.history(), History { released: @root_view().references() })
   }
 
   Value { layout, bytes, flags } = take self

@@ -5,24 +5,25 @@ part of value
 // Returns a copy of a whole value. If the host fails, what the copy had acquired is released.
 pub fn Value.clone<H: Host>(self, edit host: H) -> Value fails Refusal | H.Failure {
   claim if fails Refusal(_) { identical(host, old host) }
-  claim (fails Refusal(_)) == not (@layout.is_copyable() and @whole().holds_all())
+  claim (fails Refusal(_)) == not (@layout.is_copyable() and @root_view().holds_all())
   claim if succeeds {
-    identical(result.layout, @layout) and result.whole().holds_all()
+    identical(result.layout, @layout) and result.root_view().holds_all()
   }
 
   claim if plan.has_no_collision(@layout) {
     (was, now) = ((old host).history(), host.history())
     if succeeds {
-      run.was_copied(result.whole(), @whole(), was, now) and if @is_sound() { result.is_sound() }
+      run.was_copied(result.root_view(), @root_view(), was, now)
+        and if @is_sound() { result.is_sound() }
     } else {
-      history.is_undone(@whole().references(), was, now)
+      history.is_undone(@root_view().references(), was, now)
     }
   }
 
   if not @layout.is_copyable() { fail :uncopyable }
   if not @flags.are_all(0, @layout.shape.flag_count, true) { fail :not_whole }
 
-  proof view.same_owns_same(view.of_bytes(@layout, @bytes), @whole())
+  proof view.same_owns_same(view.of_bytes(@layout, @bytes), @root_view())
   var bytes = copy @bytes
   run.acquire_all(@layout, @bytes, edit bytes, edit host)
   twin = Value { layout: @layout, bytes, flags: @flags }

@@ -3,7 +3,7 @@
 part of value
 
 spec fn Value.memory(self) -> Memory { Memory { bytes: @bytes, flags: @flags } }
-spec fn Value.whole(self) -> View { View { memory: @memory(), layout: @layout } }
+spec fn Value.root_view(self) -> View { View { memory: @memory(), layout: @layout } }
 
 spec fn Value.view(self, place: Place) -> View {
   View { memory: @memory(), layout: place.layout, at: place.at, flag: place.flag }
@@ -240,15 +240,17 @@ spec fn Value.has_swapped(self, before: Value, one: Place, other: Place) -> Bool
 }
 
 // The two have the same layout, bytes and flags.
-internal spec fn Value.is_same_as(self, other: Value) -> Bool { @whole().is_same_as(other.whole()) }
+internal spec fn Value.is_same_as(self, other: Value) -> Bool {
+  @root_view().is_same_as(other.root_view())
+}
 
 // What a value owns.
 
 // How many of its initialized, active fields hold this.
-internal spec fn Value.owns(self, reference: Reference) -> Int { @whole().owns(reference) }
+internal spec fn Value.owns(self, reference: Reference) -> Int { @root_view().owns(reference) }
 
 // It starts sound, and each call keeps it so.
-internal spec fn Value.is_sound(self) -> Bool { @whole().is_sound() }
+internal spec fn Value.is_sound(self) -> Bool { @root_view().is_sound() }
 
 // It owns just what it did before, less what's `lost` and plus what's `gained`.
 spec fn Value.has_traded(self, before: Value, lost: [Reference], gained: [Reference]) -> Bool {

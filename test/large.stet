@@ -68,34 +68,34 @@ fn exercise<E>(layout: Layout, fill: fn(edit Value, edit Counts) fails E) {
 
 // The two start whole, and `twin` ends empty.
 fn assign_and_swap(edit value: Value, edit twin: Value, edit host: Counts) {
-  whole = value.layout.place()
+  root = value.layout.place()
   before = copy host.counts
   resources = before.sum() / 2
   host.budget = resources - 1
   var has_failed = false
-  twin.assign_copy_from(whole, value, whole, edit host) catch Exhausted {} { has_failed = true }
+  twin.assign_copy_from(root, value, root, edit host) catch Exhausted {} { has_failed = true }
   if not has_failed { panic("the assignment should have failed") }
   if not host.counts.starts_with(before) or host.counts.sum() != 2 * resources {
     panic("a failed assignment changed a count")
   }
 
   host.budget = resources
-  twin.assign_copy_from(whole, value, whole, edit host)
-  twin.assign_move_from(whole, edit value, whole, edit host)
-  value.swap_with(whole, edit twin, whole)
+  twin.assign_copy_from(root, value, root, edit host)
+  twin.assign_move_from(root, edit value, root, edit host)
+  value.swap_with(root, edit twin, root)
   if host.counts.sum() != resources { panic("an assignment missed a resource") }
-  if value.status(whole) != :whole or twin.status(whole) != :empty { panic("a swap missed a part") }
+  if value.status(root) != :whole or twin.status(root) != :empty { panic("a swap missed a part") }
 }
 
-// Assigns the whole of `source` to both items of an array, and then fails to at the last resource.
+// Assigns the root of `source` to both items of an array, and then fails to at the last resource.
 fn assign_to_range(source: Value, edit counts: Counts) {
-  (whole, pair) = (source.layout.place(), Layout.array(source.layout, 2).place())
+  (root, pair) = (source.layout.place(), Layout.array(source.layout, 2).place())
   resources = counts.counts.sum()
   counts.budget = 4 * resources - 1
   Value.scoped(pair.layout, edit counts, (edit value, edit host) => {
-    value.assign_range_from(pair, 0, 2, source, whole, edit host)
+    value.assign_range_from(pair, 0, 2, source, root, edit host)
     var has_failed = false
-    value.assign_range_from(pair, 0, 2, source, whole, edit host) catch Exhausted {} {
+    value.assign_range_from(pair, 0, 2, source, root, edit host) catch Exhausted {} {
       has_failed = true
     }
 

@@ -126,9 +126,9 @@ fn run_letters(budget: Int, calls_left: Int) -> Run {
 // The calls need 36 clones and retains. With fewer, some stops come while a copy is being undone.
 test "wherever work is stopped, its host's calls are just the first of those that were due" {
   budget = each(3, 7, 11, 15, 19, 27, 35, 36)
-  whole = run_letters(budget, Int.max_value())
-  expect whole.stop is none
-  for count in 0..whole.calls.size {
-    expect run_letters(budget, count) == Run { calls: whole.calls[..count], stop: :panic }
+  unstopped = run_letters(budget, Int.max_value())
+  expect unstopped.stop is none
+  for count in 0..unstopped.calls.size {
+    expect run_letters(budget, count) == Run { calls: unstopped.calls[..count], stop: :panic }
   }
 }

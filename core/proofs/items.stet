@@ -2,7 +2,7 @@
 
 part of items
 
-internal proof fn are_in_order(range: Items, i: Int, j: Int) {
+internal proof fn offsets_ascend(range: Items, i: Int, j: Int) {
   require i <= j
   claim range.at(i) <= range.at(j) and range.flag(i) <= range.flag(j)
 }
@@ -41,12 +41,12 @@ proof fn item_is_same(one: Items, other: Items, i: Int) {
   claim one.item(i).is_same_as(other.item(j))
 
   // Each item starts inside its range.
-  are_in_order(one, one.start, i)
-  are_in_order(other, other.start, j)
+  offsets_ascend(one, one.start, i)
+  offsets_ascend(other, other.start, j)
 
   // Each item also ends inside its range.
-  are_in_order(one, i + 1, one.end)
-  are_in_order(other, j + 1, other.end)
+  offsets_ascend(one, i + 1, one.end)
+  offsets_ascend(other, j + 1, other.end)
 }
 
 // A range that's stored, or left alone, owns what it did.
@@ -90,9 +90,9 @@ internal proof fn neighbors_are_same(
 
   range_is_inside(array, start, end)
   if end <= changed.start {
-    are_in_order(changed, end, changed.start)
+    offsets_ascend(changed, end, changed.start)
   } else {
-    are_in_order(changed, changed.end, start)
+    offsets_ascend(changed, changed.end, start)
   }
 }
 
@@ -229,11 +229,12 @@ internal proof fn copies_are_stored(stored: Items, copies: Items, original: View
     stored.item(i).holds_all() and stored.item(i).is_copy_of(original) and stored.item(i).is_sound()
   } by {
     item_is_same(stored, copies, i)
-    copy_is_stored(stored.item(i), copies.item(i - stored.start + copies.start), original)
+    same_is_copy_too(stored.item(i), copies.item(i - stored.start + copies.start), original)
   }
 }
 
-proof fn copy_is_stored(stored: View, twin: View, original: View) {
+// What has a copy's bytes and flags is a copy too.
+proof fn same_is_copy_too(stored: View, twin: View, original: View) {
   require stored.is_same_as(twin), twin.holds_all(), twin.is_copy_of(original), original.is_sound()
   claim stored.holds_all() and stored.is_copy_of(original) and stored.is_sound()
 

@@ -57,7 +57,7 @@ proof fn descent_stays_inside(site: Site, memory: Memory, flag: Int, weight: Int
 proof fn descent_passes(site: Site, memory: Memory, flag: Int, weight: Int) {
   require site.is_active(memory), site.has_flag(flag), weight <= site.weight()
   claim identical(
-    descend(:whole(site.root()), memory, flag, weight),
+    descend(:top(site.root()), memory, flag, weight),
     descend(site, memory, flag, weight),
   )
 
@@ -192,7 +192,7 @@ proof fn first_are_left(site: Site, n: Int, emptied: Site, before: Memory, after
 // A change to one part can't deactivate another of the same layout.
 internal proof fn alike_stays_active(site: Site, changed: Site, before: Memory, after: Memory) {
   require are_both_active(site, changed, before), identical(site.layout(), changed.layout())
-  require site.whole_view(before).fits()
+  require site.root_view(before).fits()
   require changes_only(changed.view(before), after, site.root().shape.flag_count)
   claim site.is_active(after)
   claim identical(site, changed) or are_apart(site.view(before), changed.view(before))
@@ -214,7 +214,7 @@ internal proof fn larger_choice_is_kept(
 ) {
   require are_both_active(choice, changed, before), choice.view(before).is_choice()
   require changed.layout().shape.flag_count < choice.layout().shape.flag_count
-  require choice.whole_view(before).fits(), is_emptied(changed, before, after)
+  require choice.root_view(before).fits(), is_emptied(changed, before, after)
   claim choice.is_active(after) and after.is_set(choice.flag()) == before.is_set(choice.flag())
   claim after.tag(choice.at()) == before.tag(choice.at())
 

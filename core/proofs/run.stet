@@ -23,11 +23,11 @@ proof fn copy_starts(source: [u8], before: History?) {
   claim has_copied([], source, source, before, before)
 }
 
-proof fn next_slot_is_later(whole: View, done: [Slot], slot: Slot, rest: [Slot]) {
-  require whole.slots() == done + [slot] + rest
+proof fn next_slot_is_later(original: View, done: [Slot], slot: Slot, rest: [Slot]) {
+  require original.slots() == done + [slot] + rest
   claim every earlier in done { earlier.at + 8 <= slot.at }
 
-  view.slots_are_in_order(whole)
+  view.slots_are_in_order(original)
 }
 
 proof fn copy_goes_on(

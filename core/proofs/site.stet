@@ -2,7 +2,7 @@
 
 part of site
 
-internal spec fn Site.whole_view(self, memory: Memory) -> View { View { memory, layout: @root() } }
+internal spec fn Site.root_view(self, memory: Memory) -> View { View { memory, layout: @root() } }
 
 internal proof fn site_is_inside(site: Site, memory: Memory) {
   spec part = site.view(memory)
@@ -11,7 +11,7 @@ internal proof fn site_is_inside(site: Site, memory: Memory) {
 
   claim 0 <= part.at and part.end() <= site.root().shape.size
   claim 0 <= part.flag and part.end_flag() <= site.root().shape.flag_count
-  claim if site.whole_view(memory).is_sound() { part.is_sound() }
+  claim if site.root_view(memory).is_sound() { part.is_sound() }
   claim if plan.has_no_collision(site.root()) { plan.has_no_collision(site.layout()) }
 
   if site is :inside(parent, i) {
@@ -38,9 +38,9 @@ spec fn follows(outer: View, inner: View, after: Memory) -> Bool {
 }
 
 internal proof fn change_is_local(site: Site, before: Memory, after: Memory) {
-  require site.is_active(before), site.whole_view(before).fits()
+  require site.is_active(before), site.root_view(before).fits()
   require changes_only(site.view(before), after, site.root().shape.flag_count)
-  claim site.is_active(after) and follows(site.whole_view(before), site.view(before), after)
+  claim site.is_active(after) and follows(site.root_view(before), site.view(before), after)
 
   if site is :inside(parent, i) {
     site_is_inside(parent, before)
@@ -135,7 +135,7 @@ internal proof fn stays_active(
   after: Memory,
 ) {
   require are_both_active(site, changed, before), site.has_flag(flag), not changed.has_flag(flag)
-  require site.whole_view(before).fits()
+  require site.root_view(before).fits()
   require changes_only(changed.view(before), after, site.root().shape.flag_count)
 
   claim site.is_active(after)
@@ -156,25 +156,25 @@ internal proof fn stays_active(
 spec fn flag_for(part: View, byte: Int) -> Int {
   decreases part.layout.shape.weight()
 
-  i = part_with(part, part.part_count(), byte)
+  i = part_with_byte(part, part.part_count(), byte)
   if part.has_part(i) { flag_for(part.part(i), byte) } else { part.flag }
 }
 
-spec fn has_byte(parent: View, i: Int, byte: Int) -> Bool {
+spec fn part_has_byte(parent: View, i: Int, byte: Int) -> Bool {
   parent.has_part(i) and parent.part(i).at <= byte < parent.part(i).end()
 }
 
 // Which of the first `n` parts is active and has this byte, or else -1.
-spec fn part_with(parent: View, n: Int, byte: Int) -> Int {
-  claim has_byte(parent, result, byte)
-    or (result == -1 and every i in 0..n { not has_byte(parent, i, byte) })
+spec fn part_with_byte(parent: View, n: Int, byte: Int) -> Int {
+  claim part_has_byte(parent, result, byte)
+    or (result == -1 and every i in 0..n { not part_has_byte(parent, i, byte) })
 
   if n <= 0 {
     -1
-  } else if has_byte(parent, n - 1, byte) {
+  } else if part_has_byte(parent, n - 1, byte) {
     n - 1
   } else {
-    part_with(parent, n - 1, byte)
+    part_with_byte(parent, n - 1, byte)
   }
 }
 
@@ -183,7 +183,7 @@ proof fn flag_is_inside(part: View, byte: Int) {
   claim part.flag <= flag_for(part, byte) < part.end_flag()
   decreases part.layout.shape.weight()
 
-  i = part_with(part, part.part_count(), byte)
+  i = part_with_byte(part, part.part_count(), byte)
   if part.has_part(i) {
     flag_is_inside(part.part(i), byte)
     layout.part_is_inside(part.layout, i)
@@ -193,7 +193,7 @@ proof fn flag_is_inside(part: View, byte: Int) {
 // Active parts that share a byte also share a flag.
 internal proof fn flag_is_found(site: Site, memory: Memory, byte: Int) {
   spec part = site.view(memory)
-  spec flag = flag_for(site.whole_view(memory), byte)
+  spec flag = flag_for(site.root_view(memory), byte)
 
   require site.is_active(memory), part.at <= byte < part.end()
 
@@ -203,9 +203,9 @@ internal proof fn flag_is_found(site: Site, memory: Memory, byte: Int) {
   if site is :inside(parent, i) {
     outer = parent.view(memory)
     layout.part_is_inside(outer.layout, i)
-    prove identical(part, outer.part(i)) and has_byte(outer, i, byte)
+    prove identical(part, outer.part(i)) and part_has_byte(outer, i, byte)
     flag_is_found(parent, memory, byte)
-    j = part_with(outer, outer.part_count(), byte)
+    j = part_with_byte(outer, outer.part_count(), byte)
     if j != i { layout.parts_are_apart(outer.layout, min(i, j), max(i, j)) }
   }
 }

@@ -53,13 +53,13 @@ proof fn clone_is_in_place(value: Value, twin: Value, was: History?, now: Histor
   spec original = view.of_bytes(value.layout, value.bytes)
 
   require identical(twin.layout, value.layout), identical(twin.flags, value.flags)
-  require value.whole().holds_all(), run.was_copied(copied, original, was, now)
+  require value.root_view().holds_all(), run.was_copied(copied, original, was, now)
 
-  claim run.was_copied(twin.whole(), value.whole(), was, now)
+  claim run.was_copied(twin.root_view(), value.root_view(), was, now)
   claim if value.is_sound() { twin.is_sound() }
 
-  run.copy_is_anywhere(copied, original, twin.whole(), value.whole(), was, now)
-  view.copy_is_alike(twin.whole(), value.whole())
+  run.copy_is_anywhere(copied, original, twin.root_view(), value.root_view(), was, now)
+  view.copy_is_alike(twin.root_view(), value.root_view())
 }
 
 // A whole part and an empty one share no flags, and so no bytes.

@@ -175,8 +175,8 @@ proof fn sides_make_the_range(
     items.of_bytes(part.layout, copies[split..], later.count()),
     original,
   )
-  items.are_in_order(range, start, resume)
-  items.are_in_order(range, stop, end)
+  items.offsets_ascend(range, start, resume)
+  items.offsets_ascend(range, stop, end)
   part_is_item_or_apart(before, array, start, end, part)
   source_outlasts_range(before, middle, array, start, stop, part)
   source_outlasts_range(middle, after, array, resume, end, part)
