@@ -6,6 +6,7 @@ import ./history { Reference }
 import ./layout { Layout }
 import ./memory { Memory }
 import ./run
+import ./span { Span }
 import ./view { View }
 
 // `first` is the array's item 0, wherever the range starts.
@@ -39,6 +40,10 @@ internal spec fn Items.flag(self, i: Int) -> Int {
 }
 
 internal spec fn Items.item(self, i: Int) -> View { View { ..@first, at: @at(i), flag: @flag(i) } }
+
+internal spec fn Items.span(self) -> Span {
+  Span { at: @at(@start), end: @at(@end), flag: @flag(@start), end_flag: @flag(@end) }
+}
 
 // What they own, in item order.
 internal spec fn Items.references(self) -> [Reference] {
@@ -76,14 +81,4 @@ internal spec fn Items.are_same_as(self, other: Items) -> Bool {
 
 internal spec fn Items.fit(self) -> Bool {
   0 <= @at(@start) and @at(@end) <= @first.memory.bytes.size <= 1 << 48
-}
-
-// In a value with this many flags, only the range's own bytes and flags differ in `after`.
-internal spec fn changes_only(range: Items, after: Memory, flag_count: Int) -> Bool {
-  before = range.first.memory
-  view.differ_only_in(after.bytes, before.bytes, range.at(range.start), range.at(range.end))
-    and every flag in 0..flag_count {
-      range.flag(range.start) <= flag < range.flag(range.end)
-        or after.is_set(flag) == before.is_set(flag)
-    }
 }

@@ -4,6 +4,7 @@
 import ./flags { Flags }
 import ./history { Reference }
 import ./layout { Resource, Shape }
+import ./span { Span, keeps_other_bytes }
 
 // With no flags, everything is initialized.
 internal spec data Memory { bytes: List<u8>, flags: Flags? }
@@ -13,6 +14,18 @@ internal spec data Slot { resource: Resource, at: Int }
 
 internal spec fn Memory.is_set(self, flag: Int) -> Bool {
   if @flags is some(flags) { flags.is_set(flag) } else { true }
+}
+
+// In a value with this many flags, every byte and flag outside the span is as it was.
+internal spec fn Memory.is_same_outside(
+  self,
+  before: Memory,
+  changed: Span,
+  flag_count: Int,
+) -> Bool {
+  keeps_other_bytes(@bytes, before.bytes, changed.at, changed.end) and every flag in 0..flag_count {
+    changed.has_flag(flag) or @is_set(flag) == before.is_set(flag)
+  }
 }
 
 internal spec fn Memory.tag(self, at: Int) -> u32 {

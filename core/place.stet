@@ -3,6 +3,7 @@
 import ./layout { Digest, Layout, Part }
 import ./memory { Memory }
 import ./site { Site }
+import ./span { Span }
 
 // A field, a case or an item at any depth, or an entire value. It works with every value of the
 // layout that it came from.
@@ -146,6 +147,11 @@ fn Place.enter_item(edit self, index: Int) -> Bool {
 }
 
 // The claims above are written in terms of these.
+
+internal spec fn Place.span(self) -> Span {
+  shape = @layout.shape
+  Span { at: @at, end: @at + shape.size, flag: @flag, end_flag: @flag + shape.flag_count }
+}
 
 spec fn is_named(layout: Layout, i: Int, name: Str) -> Bool {
   0 <= i < layout.shape.part_count() and match layout.shape.form {

@@ -8,6 +8,7 @@ import ./host { Host }
 import ./layout { Layout, Resource }
 import ./memory { Memory, Slot }
 import ./plan
+import ./span { keeps_other_bytes }
 import ./view { View }
 import ./walk { Walk }
 
@@ -79,7 +80,7 @@ internal inline fn duplicate<H: Host>(
   edit host: H,
 ) fails H.Failure {
   spec end = to + layout.shape.size
-  claim view.differ_only_in(target, old target, to, end)
+  claim keeps_other_bytes(target, old target, to, end)
   claim from + layout.shape.size <= source.size and end <= target.size
   claim copy_ended(
     succeeds,
@@ -104,7 +105,7 @@ internal inline fn duplicate_within<H: Host>(
   edit host: H,
 ) fails H.Failure {
   spec end = to + layout.shape.size
-  claim view.differ_only_in(bytes, old bytes, to, end)
+  claim keeps_other_bytes(bytes, old bytes, to, end)
   claim from + layout.shape.size <= bytes.size and end <= bytes.size
   claim copy_ended(
     succeeds,

@@ -22,6 +22,7 @@ import ./place { Condition, Place, condition_is_right, is_met }
 import ./plan
 import ./run
 import ./site { Site }
+import ./span { Span, keeps_other_bytes }
 import ./view { View }
 
 // It can't be dropped or duplicated. The only way to end one is `clean_up`.
@@ -124,7 +125,7 @@ pub fn Value.clear<H: Host>(edit self, place: Place, edit host: H) fails Refusal
   claim if fails { identical(self, old self) and identical(host, old host) }
   claim if succeeds { @holds_none(place) }
   claim succeeds == (old self).is_active(place)
-  claim @bytes == old @bytes and @keeps_other_flags(old self, place)
+  claim @bytes == old @bytes and @is_same_outside(old self, place.span())
   claim if succeeds and (old self).can_judge(place) {
     released = (old self).view(place).references()
     @has_traded(old self, released, [])
@@ -146,7 +147,7 @@ pub fn Value.write(edit self, place: Place, bytes: [u8]) fails Refusal {
       and bytes.size == place.layout.shape.size
       and (old self).is_active(place))
   claim if succeeds { @holds_all(place) and @has_bytes(place, bytes) }
-  claim @differs_only_at(old self, place)
+  claim @is_same_outside(old self, place.span())
   claim if succeeds and (old self).can_judge(place) { @has_traded(old self, [], []) }
 
   if not place.layout.shape.is_plain { fail :not_plain }
@@ -172,7 +173,7 @@ pub fn Value.put_handle(edit self, place: Place, handle: u64) fails Refusal {
   claim if fails { identical(self, old self) }
   claim succeeds == (place.layout.shape.form is :resource(_) and (old self).has_empty(place))
   claim if succeeds { @holds_all(place) and @memory().handle(place.at) == handle }
-  claim @differs_only_at(old self, place)
+  claim @is_same_outside(old self, place.span())
   claim if succeeds and (old self).can_judge(place) {
     @has_traded(old self, [], held_as(place, handle))
   }
@@ -203,7 +204,7 @@ pub fn Value.take_handle(edit self, place: Place) -> u64 fails Refusal {
     @holds_none(place) and result == (old self).memory().handle(place.at)
   }
 
-  claim @bytes == old @bytes and @keeps_other_flags(old self, place)
+  claim @bytes == old @bytes and @is_same_outside(old self, place.span())
   claim if succeeds and (old self).can_judge(place) {
     @has_traded(old self, held_as(place, result), [])
   }

@@ -85,8 +85,7 @@ pub fn Value.assign_move_from<H: Host>(
   }
 
   claim succeeds == can_assign(old self, target, old source, part)
-  claim identical(source.layout, (old source).layout)
-  claim source.bytes == (old source).bytes and source.keeps_other_flags(old source, part)
+  claim source.bytes == (old source).bytes and source.is_same_outside(old source, part.span())
   claim if succeeds { source.holds_none(part) }
   claim if succeeds and can_judge_transfer(old self, target, old source, part) {
     moved = (old source).view(part).references()

@@ -42,7 +42,7 @@ pub fn Value.copy_from<H: Host>(edit self, target: Place, source: Value, part: P
   claim (fails Refusal(_))
     == not (part.layout.is_copyable() and can_transfer(old self, target, source, part))
   claim if succeeds { @holds_all(target) } else { identical(@flags, old @flags) }
-  claim @differs_only_at(old self, target)
+  claim @is_same_outside(old self, target.span())
   claim if can_judge_transfer(old self, target, source, part) {
     (was, now) = ((old host).history(), host.history())
     if succeeds {
@@ -76,7 +76,7 @@ pub fn Value.copy_within<H: Host>(edit self, target: Place, part: Place, edit ho
   claim (fails Refusal(_))
     == not (part.layout.is_copyable() and can_transfer(old self, target, old self, part))
   claim if succeeds { @holds_all(target) } else { identical(@flags, old @flags) }
-  claim @differs_only_at(old self, target)
+  claim @is_same_outside(old self, target.span())
   claim if can_judge_transfer(old self, target, old self, part) {
     (was, now) = ((old host).history(), host.history())
     if succeeds {

@@ -12,9 +12,8 @@ pub fn Value.move_from(edit self, target: Place, edit source: Value, part: Place
     @view(target).is_same_as((old source).view(part))
   }
 
-  claim @differs_only_at(old self, target)
-  claim identical(source.layout, (old source).layout)
-  claim source.bytes == (old source).bytes and source.keeps_other_flags(old source, part)
+  claim @is_same_outside(old self, target.span())
+  claim source.bytes == (old source).bytes and source.is_same_outside(old source, part.span())
   claim if succeeds and can_judge_transfer(old self, target, old source, part) {
     moved = (old source).view(part).references()
     source.has_traded(old source, moved, []) and @has_traded(old self, [], moved)
@@ -41,10 +40,10 @@ pub fn Value.move_within(edit self, target: Place, part: Place) fails Refusal {
     @view(target).is_same_as((old self).view(part))
   }
 
-  claim view.differ_only_in(@bytes, old @bytes, target.at, target.end())
+  claim keeps_other_bytes(@bytes, old @bytes, target.at, target.end())
   claim every flag in 0..@flags.room() {
-    has_flag(target, flag)
-      or has_flag(part, flag)
+    target.span().has_flag(flag)
+      or part.span().has_flag(flag)
       or @flags.is_set(flag) == (old @flags).is_set(flag)
   }
 

@@ -90,39 +90,24 @@ spec fn can_swap(value: Value, place: Place, other: Value, other_place: Place) -
 
 // What a call changes.
 
-spec fn has_flag(place: Place, flag: Int) -> Bool {
-  place.flag <= flag < place.flag + place.layout.shape.flag_count
-}
-
-spec fn has_byte(place: Place, byte: Int) -> Bool {
-  place.at <= byte < place.at + place.layout.shape.size
-}
-
 spec fn Value.has_bytes(self, place: Place, bytes: [u8]) -> Bool {
   end = @view(place).end()
   end <= @bytes.size and @bytes[place.at..end] == bytes
 }
 
-// The flags outside the place are as they were.
-spec fn Value.keeps_other_flags(self, before: Value, place: Place) -> Bool {
-  every flag in 0..@flags.room() {
-    has_flag(place, flag) or @flags.is_set(flag) == before.flags.is_set(flag)
-  }
-}
-
-spec fn Value.differs_only_at(self, before: Value, place: Place) -> Bool {
-  @keeps_other_flags(before, place)
-    and view.differ_only_in(@bytes, before.bytes, place.at, @view(place).end())
+spec fn Value.is_same_outside(self, before: Value, changed: Span) -> Bool {
+  identical(@layout, before.layout)
+    and @memory().is_same_outside(before.memory(), changed, @flags.room())
 }
 
 // The tag was stored, and the choice's flags were set, except for the case's own.
 spec fn Value.has_selected(self, before: Value, case: Place, choice: Condition) -> Bool {
   @memory().tag(choice.at) == choice.tag
-    and view.differ_only_in(@bytes, before.bytes, choice.at, choice.at + 4)
+    and keeps_other_bytes(@bytes, before.bytes, choice.at, choice.at + 4)
     and every flag in 0..@flags.room() {
       @flags.is_set(flag)
         == (before.flags.is_set(flag)
-          or (choice.flag <= flag < choice.end_flag and not has_flag(case, flag)))
+          or (choice.flag <= flag < choice.end_flag and not case.span().has_flag(flag)))
     }
 }
 
@@ -130,7 +115,7 @@ spec fn Value.replaced(self, target: Place) -> View { @replaced_site(target).vie
 
 // The target is active and whole, and nothing has changed outside what it replaced.
 spec fn Value.has_overwritten(self, before: Value, target: Place) -> Bool {
-  @has_whole(target) and site.changes_only(before.replaced(target), @memory(), @flags.room())
+  @has_whole(target) and @is_same_outside(before, before.replaced(target).span())
 }
 
 // The same, except that the part is empty, unless it was in what was replaced.
@@ -138,10 +123,10 @@ spec fn Value.has_moved_over(self, before: Value, target: Place, part: Place) ->
   replaced = before.replaced(target)
   @has_whole(target)
     and (if before.is_active(target) { @holds_none(part) })
-    and view.differ_only_in(@bytes, before.bytes, replaced.at, replaced.end())
+    and keeps_other_bytes(@bytes, before.bytes, replaced.at, replaced.end())
     and every flag in 0..@flags.room() {
-      replaced.flag <= flag < replaced.end_flag()
-        or @flags.is_set(flag) == (before.flags.is_set(flag) and not has_flag(part, flag))
+      replaced.span().has_flag(flag)
+        or @flags.is_set(flag) == (before.flags.is_set(flag) and not part.span().has_flag(flag))
     }
 }
 
@@ -177,7 +162,7 @@ spec fn Value.has_stored_items(
   @is_active(array)
     and now.are_same_as(items.of_bytes(items.item_layout(array.layout), contents, end - start))
     and @flags.room() == before.flags.room()
-    and items.changes_only(was, @memory(), @flags.room())
+    and @is_same_outside(before, was.span())
     and if now.are_sound() { @has_traded(before, was.references(), now.references()) }
 }
 
@@ -200,7 +185,7 @@ spec fn Value.has_assigned_range(
   copied = originals_for(start, end, kept, original)
   @is_active(array)
     and range.are_copies_of(original)
-    and items.changes_only(replaced, @memory(), @flags.room())
+    and @is_same_outside(before, replaced.span())
     and @has_traded(before, released, acquired)
     and grows_by(was, now, History { copied, acquired, released, early_releases: 0 })
 }
@@ -220,7 +205,7 @@ spec fn originals_for(start: Int, end: Int, kept: Int?, original: View) -> [Refe
 spec fn Value.has_received(self, before: Value, place: Place, given: View) -> Bool {
   @is_active(place)
     and @view(place).is_same_as(given)
-    and @differs_only_at(before, place)
+    and @is_same_outside(before, place.span())
     and @has_traded(before, before.view(place).references(), given.references())
 }
 
@@ -230,11 +215,11 @@ spec fn Value.has_swapped(self, before: Value, one: Place, other: Place) -> Bool
     and @view(other).is_same_as(before.view(one))
     and @bytes.size == before.bytes.size
     and (every i in 0..@bytes.size {
-      has_byte(one, i) or has_byte(other, i) or @bytes[i] == before.bytes[i]
+      one.span().has_byte(i) or other.span().has_byte(i) or @bytes[i] == before.bytes[i]
     })
     and every flag in 0..@flags.room() {
-      has_flag(one, flag)
-        or has_flag(other, flag)
+      one.span().has_flag(flag)
+        or other.span().has_flag(flag)
         or @flags.is_set(flag) == before.flags.is_set(flag)
     }
 }

@@ -5,6 +5,7 @@ part proofs/view
 import ./history { Reference }
 import ./layout { Layout }
 import ./memory { Memory, Slot }
+import ./span { Span }
 
 internal spec data View { memory: Memory, layout: Layout, at: Int = 0, flag: Int = 0 }
 
@@ -20,6 +21,10 @@ internal spec fn View.fits(self) -> Bool { 0 <= @at and @end() <= @memory.bytes.
 internal spec fn View.part_count(self) -> Int { @layout.shape.part_count() }
 internal spec fn View.is_choice(self) -> Bool { @layout.shape.form is :choice(_) }
 internal spec fn View.tag(self) -> Int { @memory.tag(@at) }
+
+internal spec fn View.span(self) -> Span {
+  Span { at: @at, end: @end(), flag: @flag, end_flag: @end_flag() }
+}
 
 internal spec fn View.part(self, i: Int) -> View {
   require 0 <= i < @part_count()
@@ -116,7 +121,3 @@ internal spec fn View.byte(self, i: Int) -> u8 {
 }
 
 internal spec fn View.mark(self, i: Int) -> Bool { @memory.is_set(@flag + i) }
-
-internal spec fn differ_only_in(one: [u8], other: [u8], start: Int, end: Int) -> Bool {
-  one.size == other.size and every i in 0..one.size { start <= i < end or one[i] == other[i] }
-}

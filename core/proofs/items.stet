@@ -84,7 +84,9 @@ internal proof fn neighbors_are_same(
   after: Memory,
 ) {
   require identical(changed, of(array, changed.start, changed.end))
-  require array.fits(), 0 <= array.flag, changes_only(changed, after, array.end_flag())
+  require array.fits(),
+    0 <= array.flag,
+    after.is_same_outside(array.memory, changed.span(), array.end_flag())
   require is_range_of(array.layout, start, end), end <= changed.start or changed.end <= start
   claim of(array.in_memory(after), start, end).are_same_as(of(array, start, end))
 
@@ -121,7 +123,7 @@ internal proof fn array_follows(array: View, start: Int, end: Int, after: Memory
   spec now = of(changed, start, end)
 
   require array.fits(), 0 <= array.flag, is_range_of(array.layout, start, end)
-  require changes_only(was, after, array.end_flag())
+  require after.is_same_outside(array.memory, was.span(), array.end_flag())
 
   claim if array.is_sound() and now.are_sound() { changed.is_sound() }
   claim every reference: Reference {

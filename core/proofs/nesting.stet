@@ -143,7 +143,7 @@ proof fn own_flag_tells(site: Site, other: Site, memory: Memory) {
 internal spec fn is_emptied(site: Site, before: Memory, after: Memory) -> Bool {
   after.bytes == before.bytes
     and site.view(after).holds_none()
-    and changes_only(site.view(before), after, site.root().shape.flag_count)
+    and after.is_same_outside(before, site.view(before).span(), site.root().shape.flag_count)
 }
 
 // Once a part is emptied, any other has just the resources that were outside it, in the same order.
@@ -193,7 +193,7 @@ proof fn first_are_left(site: Site, n: Int, emptied: Site, before: Memory, after
 internal proof fn alike_stays_active(site: Site, changed: Site, before: Memory, after: Memory) {
   require are_both_active(site, changed, before), identical(site.layout(), changed.layout())
   require site.root_view(before).fits()
-  require changes_only(changed.view(before), after, site.root().shape.flag_count)
+  require after.is_same_outside(before, changed.view(before).span(), site.root().shape.flag_count)
   claim site.is_active(after)
   claim identical(site, changed) or are_apart(site.view(before), changed.view(before))
 

@@ -44,7 +44,7 @@ proof fn copy_goes_on(
 
   require has_copied(done, source, was, before, then),
     every earlier in done { earlier.at + 8 <= slot.at }
-  require view.differ_only_in(target, was, slot.at, slot.at + 8), target.size <= 1 << 48
+  require keeps_other_bytes(target, was, slot.at, slot.at + 8), target.size <= 1 << 48
   require grows_by(
     then,
     now,

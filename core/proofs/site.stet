@@ -20,14 +20,6 @@ internal proof fn site_is_inside(site: Site, memory: Memory) {
   }
 }
 
-// In a value with this many flags, only the part's own bytes and flags differ in `after`.
-internal spec fn changes_only(part: View, after: Memory, flag_count: Int) -> Bool {
-  view.differ_only_in(after.bytes, part.memory.bytes, part.at, part.end())
-    and every flag in 0..flag_count {
-      part.flag <= flag < part.end_flag() or after.is_set(flag) == part.memory.is_set(flag)
-    }
-}
-
 // In `after`, the outer part has gained and lost just what the inner one has.
 spec fn follows(outer: View, inner: View, after: Memory) -> Bool {
   (if outer.is_sound() and inner.in_memory(after).is_sound() { outer.in_memory(after).is_sound() })
@@ -39,7 +31,7 @@ spec fn follows(outer: View, inner: View, after: Memory) -> Bool {
 
 internal proof fn change_is_local(site: Site, before: Memory, after: Memory) {
   require site.is_active(before), site.root_view(before).fits()
-  require changes_only(site.view(before), after, site.root().shape.flag_count)
+  require after.is_same_outside(before, site.view(before).span(), site.root().shape.flag_count)
   claim site.is_active(after) and follows(site.root_view(before), site.view(before), after)
 
   if site is :inside(parent, i) {
@@ -55,7 +47,7 @@ spec fn changes_only_part(parent: View, i: Int, after: Memory, flag_count: Int) 
     and parent.fits()
     and 0 <= parent.flag
     and parent.end_flag() <= flag_count
-    and changes_only(parent.part(i), after, flag_count)
+    and after.is_same_outside(parent.memory, parent.part(i).span(), flag_count)
 }
 
 proof fn parent_follows(parent: View, i: Int, after: Memory, flag_count: Int) {
@@ -136,7 +128,7 @@ internal proof fn stays_active(
 ) {
   require are_both_active(site, changed, before), site.has_flag(flag), not changed.has_flag(flag)
   require site.root_view(before).fits()
-  require changes_only(changed.view(before), after, site.root().shape.flag_count)
+  require after.is_same_outside(before, changed.view(before).span(), site.root().shape.flag_count)
 
   claim site.is_active(after)
 

@@ -15,7 +15,7 @@ proof fn place_is_inside(value: Value, place: Place) {
 
 proof fn place_is_replaced(before: Value, after: Value, place: Place) {
   require before.can_judge(place), before.is_active(place)
-  require identical(after.layout, before.layout), after.differs_only_at(before, place)
+  require after.is_same_outside(before, place.span())
   claim if after.view(place).is_sound() {
     after.has_traded(before, before.view(place).references(), after.view(place).references())
   }

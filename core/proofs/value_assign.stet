@@ -34,8 +34,8 @@ proof fn place_is_overwritten(before: Value, after: Value, target: Place) {
   spec replaced = before.replaced(target)
 
   require before.can_judge(target), before.can_overwrite(target)
-  require identical(after.layout, before.layout), replaced.in_memory(after.memory()).holds_all()
-  require site.changes_only(replaced, after.memory(), after.flags.room())
+  require replaced.in_memory(after.memory()).holds_all()
+  require after.is_same_outside(before, replaced.span())
   require before.is_active(target)
     or (target.condition is some(choice) and after.memory().tag(choice.at) == choice.tag)
 
@@ -97,8 +97,10 @@ proof fn rest_is_replaced(before: Value, after: Value, target: Place, part: Plac
   spec replaced = before.replaced(target)
 
   require can_judge_transfer(before, target, before, part), can_assign(before, target, before, part)
-  require not identical(target.site, part.site), identical(after.layout, before.layout)
-  require after.bytes == before.bytes, after.keeps_other_flags(before, part), after.holds_none(part)
+  require not identical(target.site, part.site)
+  require after.bytes == before.bytes,
+    after.is_same_outside(before, part.span()),
+    after.holds_none(part)
 
   claim after.has_traded(before, before.view(part).references(), [])
   claim after.can_overwrite(target)

@@ -27,9 +27,7 @@ proof fn copy_is_in_place(
 ) {
   require can_judge_transfer(before, target, source, part),
     can_transfer(before, target, source, part)
-  require identical(after.layout, before.layout),
-    after.differs_only_at(before, target),
-    after.holds_all(target)
+  require after.is_same_outside(before, target.span()), after.holds_all(target)
   require after.view(target).fits(), source.view(part).fits()
   require run.was_copied(after.bytes_of(target), source.bytes_of(part), was, now)
   claim run.was_copied(after.view(target), source.view(part), was, now)
@@ -66,7 +64,7 @@ proof fn clone_is_in_place(value: Value, twin: Value, was: History?, now: Histor
 proof fn source_is_kept(before: Value, after: Value, target: Place, part: Place) {
   require can_judge_transfer(before, target, before, part),
     can_transfer(before, target, before, part)
-  require identical(after.layout, before.layout), after.differs_only_at(before, target)
+  require after.is_same_outside(before, target.span())
   claim after.view(part).is_same_as(before.view(part))
 
   place_is_inside(before, part)

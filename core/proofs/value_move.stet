@@ -13,10 +13,10 @@ proof fn move_keeps_all(before: Value, emptied: Flags, after: Value, target: Pla
   require can_judge_transfer(before, target, before, part),
     can_transfer(before, target, before, part)
   require identical(after.layout, before.layout), after.view(target).is_same_as(before.view(part))
-  require site.changes_only(before.view(part), middle, flag_count),
+  require middle.is_same_outside(before.memory(), part.span(), flag_count),
     hole.holds_none(),
     gap.holds_none()
-  require site.changes_only(gap, after.memory(), flag_count)
+  require after.memory().is_same_outside(middle, target.span(), flag_count)
 
   claim after.has_traded(before, [], [])
 

@@ -7,8 +7,7 @@ proof fn items_are_overwritten(before: Value, after: Value, array: Place, start:
   spec now = after.items(array, start, end)
 
   require before.can_judge(array), before.has_range(array, start, end)
-  require identical(after.layout, before.layout)
-  require items.changes_only(was, after.memory(), after.flags.room())
+  require after.is_same_outside(before, was.span())
 
   claim after.is_active(array)
   claim if now.are_sound() { after.has_traded(before, was.references(), now.references()) }
@@ -90,12 +89,6 @@ proof fn index_is_found(value: Value, array: Place, start: Int, end: Int, part: 
   part_is_item_or_apart(value, array, start, end, part)
 }
 
-// Only this range of the array has changed.
-spec fn Value.differs_only_in(self, before: Value, array: Place, start: Int, end: Int) -> Bool {
-  identical(@layout, before.layout)
-    and items.changes_only(before.items(array, start, end), @memory(), @flags.room())
-}
-
 proof fn source_outlasts_range(
   before: Value,
   after: Value,
@@ -105,7 +98,8 @@ proof fn source_outlasts_range(
   part: Place,
 ) {
   require before.has_array_of(array, start, end, part), part.layout.shape.size > 0
-  require after.differs_only_in(before, array, start, end), after.is_active(array)
+  require after.is_same_outside(before, before.items(array, start, end).span()),
+    after.is_active(array)
   require index_in_range(array, start, end, part) is none
   claim after.is_active(part) and after.view(part).is_same_as(before.view(part))
 
@@ -155,7 +149,7 @@ proof fn sides_make_the_range(
   }
 
   claim middle.is_sound()
-  claim after.differs_only_in(before, array, start, end) and range.are_copies_of(original)
+  claim after.is_same_outside(before, range.span()) and range.are_copies_of(original)
   claim after.is_active(part) and after.view(part).is_same_as(original)
   claim range.references_except(kept) == twins.references()
   claim after.has_traded(before, released, twins.references())

@@ -4,7 +4,7 @@ part of value
 
 proof fn place_receives(before: Value, after: Value, place: Place, given: View) {
   require before.can_judge(place), before.is_active(place), given.is_sound()
-  require identical(after.layout, before.layout), after.differs_only_at(before, place)
+  require after.is_same_outside(before, place.span())
   require after.view(place).is_same_as(given)
   claim after.has_received(before, place, given)
 
