@@ -114,9 +114,7 @@ pub fn Value.status(self, place: Place) -> Status fails Refusal {
     view.flags_show_whole(@view(place))
   }
 
-  if place.root != @layout.shape.digest { fail :foreign_place }
-  proof condition_is_right(place.condition, place.site, @memory())
-  if not @meets(place.condition) { return :inactive }
+  @check_active(place) catch :inactive { return :inactive }
   if @is_whole(place) { :whole } else if @is_empty(place) { :empty } else { :partial }
 }
 
@@ -229,16 +227,12 @@ pub fn Value.select(edit self, case: Place) fails Refusal {
   }
 
   if not case.is_case { fail :not_case }
-  if case.root != @layout.shape.digest { fail :foreign_place }
-
-  choice = case.condition else panic("a case has a condition")
-  proof if case.site is :inside(parent, _) { condition_is_right(choice.outer, parent, @memory()) }
-  if not @meets(choice.outer) { fail :inactive }
+  choice = @active_choice_of(case)
   if @flags.has(choice.flag) { fail :occupied }
   @bytes.store_le32(choice.at, choice.tag)
   @flags.fill(choice.flag, case.flag, true)
   @flags.fill(case.end_flag(), choice.end_flag, true)
-  proof if (old self).can_judge(case) { case_starts_empty(old self, self, case, choice.value) }
+  proof if (old self).can_judge(case) { case_starts_empty(old self, self, case, choice) }
 }
 
 // The position of a choice's active case, counting from 0, or none if the choice is empty.
@@ -287,12 +281,30 @@ fn Value.mark(edit self, place: Place, is_whole: Bool) {
   @flags.fill(place.flag, place.end_flag(), is_whole)
 }
 
+fn Value.check_accepted(self, place: Place) fails Refusal {
+  if place.root != @layout.shape.digest { fail :foreign_place }
+}
+
 fn Value.check_active(self, place: Place) fails Refusal {
   claim succeeds == @is_active(place)
 
-  if place.root != @layout.shape.digest { fail :foreign_place }
+  @check_accepted(place)
   proof condition_is_right(place.condition, place.site, @memory())
   if not @meets(place.condition) { fail :inactive }
+}
+
+// The choice that a case belongs to, which has to be active even if the case isn't.
+inline fn Value.active_choice_of(self, case: Place) -> read Condition fails Refusal {
+  from case
+  proved require case.is_case
+  claim succeeds == @has_active_choice(case)
+  claim if succeeds { case.condition is some(own) and identical(result, own.value) }
+
+  @check_accepted(case)
+  choice = case.condition else panic("a case has a condition")
+  proof if case.site is :inside(parent, _) { condition_is_right(choice.outer, parent, @memory()) }
+  if not @meets(choice.outer) { fail :inactive }
+  choice.value
 }
 
 fn Value.check_whole(self, place: Place) fails Refusal {

@@ -143,15 +143,7 @@ fn check_assignment(receiver: Value, target: Place, source: Value, part: Place) 
 
   if not target.layout.is_same(part.layout) { fail :wrong_layout }
   source.check_whole(part)
-  if not target.is_case { return receiver.check_active(target) }
-
-  if target.root != receiver.layout.shape.digest { fail :foreign_place }
-  choice = target.condition else panic("a case has a condition")
-  proof if target.site is :inside(parent, _) {
-    condition_is_right(choice.outer, parent, receiver.memory())
-  }
-
-  if not receiver.meets(choice.outer) { fail :inactive }
+  if target.is_case { _ = receiver.active_choice_of(target) } else { receiver.check_active(target) }
 }
 
 // Two active places of one layout only start at the same byte if they're the same place, or have

@@ -34,12 +34,15 @@ spec fn Value.is_active(self, place: Place) -> Bool {
 spec fn Value.has_whole(self, place: Place) -> Bool { @is_active(place) and @holds_all(place) }
 spec fn Value.has_empty(self, place: Place) -> Bool { @is_active(place) and @holds_none(place) }
 
-spec fn Value.can_select(self, case: Place) -> Bool {
+spec fn Value.has_active_choice(self, case: Place) -> Bool {
   @accepts(case)
     and case.site.is_case()
     and case.site is :inside(choice, _)
     and choice.is_active(@memory())
-    and not @flags.is_set(choice.flag())
+}
+
+spec fn Value.can_select(self, case: Place) -> Bool {
+  @has_active_choice(case) and case.site is :inside(choice, _) and not @flags.is_set(choice.flag())
 }
 
 spec fn can_transfer(receiver: Value, target: Place, source: Value, part: Place) -> Bool {
