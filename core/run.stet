@@ -10,7 +10,7 @@ import ./memory { Memory, Slot }
 import ./plan
 import ./span { keeps_other_bytes }
 import ./view { View }
-import ./walk { Walk }
+import ./walk
 
 // Releases each initialized resource of the part that starts at this byte and this flag.
 internal fn clean_up<H: Host>(
@@ -30,44 +30,15 @@ internal fn clean_up<H: Host>(
 
   proof if plan.has_no_collision(layout) { plan.plan_is_right(layout, memory, at, flag) }
   spec all = plan.reached(layout.shape.steps, memory, at, flag)
-  spec var done: List<Slot> = []
-  var rest = Walk.new(layout.shape.steps, at, flag)
-  while rest.next(bytes, flags) is some(stretch) {
-    invariant done + rest.remaining(memory) == all
+  var done = walk.nothing_done()
+  walk.each_slot(layout.shape.steps, at, flag, bytes, flags, edit done, (resource, slot_at) => {
     invariant grows_by((old host).history(), host.history(), History {
       released: memory.references(done),
     })
 
-    for position in 0..stretch.run_count() {
-      invariant done + stretch.slots_from(position, memory) + rest.remaining(memory) == all
-      invariant grows_by((old host).history(), host.history(), History {
-        released: memory.references(done),
-      })
-
-      run = stretch.run(position)
-      var slot_at = run.at, slot_flag = run.flag
-      for i in 0..run.count {
-        invariant slot_at == run.at + i * run.stride and slot_flag == run.flag + i * run.flag_stride
-        invariant done
-            + run.slots_from(i, memory)
-            + stretch.slots_from(position + 1, memory)
-            + rest.remaining(memory)
-          == all
-        invariant grows_by((old host).history(), host.history(), History {
-          released: memory.references(done),
-        })
-
-        proof walk.run_goes_on(run, i, memory)
-        if flags.has(slot_flag) {
-          release(run.resource, bytes.load_le64(slot_at), edit host)
-          spec done += [Slot { resource: run.resource, at: slot_at }]
-        }
-
-        slot_at += run.stride
-        slot_flag += run.flag_stride
-      }
-    }
-  }
+    release(resource, bytes.load_le64(slot_at), edit host)
+    true
+  })
 }
 
 // Copies the whole part at byte `from` of `source` to byte `to` of `target`.
@@ -137,65 +108,37 @@ internal fn acquire_all<H: Host>(layout: Layout, source: [u8], edit target: [u8]
   spec memory = original.memory
   spec all = plan.reached(layout.shape.steps, memory, 0, 0)
   spec is_right = all == original.slots()
-  spec var done: List<Slot> = []
   proof if plan.has_no_collision(layout) { plan.plan_is_right(layout, memory, 0, 0) }
   proof copy_starts(source, before)
 
-  var rest = Walk.new(layout.shape.steps, 0, 0), acquired = 0
-  while rest.next(source, none) is some(stretch) {
-    invariant acquired == done.size and done + rest.remaining(memory) == all
+  var done = walk.nothing_done(), acquired = 0
+  walk.each_slot(layout.shape.steps, 0, 0, source, none, edit done, (resource, at) => {
+    invariant acquired == done.size
     invariant if is_right { has_copied(done, source, target, before, host.history()) }
 
-    for position in 0..stretch.run_count() {
-      invariant acquired == done.size
-        and done + stretch.slots_from(position, memory) + rest.remaining(memory) == all
-      invariant if is_right { has_copied(done, source, target, before, host.history()) }
-
-      run = stretch.run(position)
-      var at = run.at
-      for i in 0..run.count {
-        invariant acquired == done.size and at == run.at + i * run.stride
-        invariant done
-            + run.slots_from(i, memory)
-            + stretch.slots_from(position + 1, memory)
-            + rest.remaining(memory)
-          == all
-        invariant if is_right { has_copied(done, source, target, before, host.history()) }
-
-        spec then = host.history()
-        spec was = target
-        handle = acquire(run.resource, source.load_le64(at), edit host) catch problem {
-          undo(layout, source, target, acquired, edit host)
-          prove all[..acquired] == done
-          proof if is_right {
-            copy_is_undone(all, done, source, target, before, then, host.history())
-          }
-
-          fail problem
-        }
-
-        target.store_le64(at, handle)
-        spec slot = Slot { resource: run.resource, at }
-        proof walk.run_goes_on(run, i, memory)
-        proof if is_right {
-          next_slot_is_later(
-            original,
-            done,
-            slot,
-            run.slots_from(i + 1, memory)
-              + stretch.slots_from(position + 1, memory)
-              + rest.remaining(memory),
-          )
-          prove Memory { bytes: target, flags: none }.handle(at) == handle
-          prove memory.handle(at) == source.load_le64(at)
-          copy_goes_on(done, slot, source, was, target, before, then, host.history())
-        }
-
-        spec done += [slot]
-        acquired += 1
-        at += run.stride
-      }
+    spec then = host.history()
+    spec was = target
+    handle = acquire(resource, source.load_le64(at), edit host)
+    target.store_le64(at, handle)
+    acquired += 1
+    proof if is_right {
+      slot = Slot { resource, at }
+      next_slot_is_later(original, done, slot, all[acquired..])
+      prove Memory { bytes: target, flags: none }.handle(at) == handle
+      prove memory.handle(at) == source.load_le64(at)
+      copy_goes_on(done, slot, source, was, target, before, then, host.history())
     }
+
+    true
+  }) catch problem {
+    spec at_failure = host.history()
+    undo(layout, source, target, acquired, edit host)
+    prove all[..acquired] == done
+    proof if is_right {
+      copy_is_undone(all, done, source, target, before, at_failure, host.history())
+    }
+
+    fail problem
   }
 
   proof if is_right and source.size == layout.shape.size {
@@ -213,44 +156,19 @@ fn undo<H: Host>(layout: Layout, source: [u8], target: [u8], count: Int, edit ho
     released: twin.references(all[..count]),
   })
 
-  spec var done: List<Slot> = []
-  var rest = Walk.new(layout.shape.steps, 0, 0), released = 0
-  while rest.next(source, none) is some(stretch) {
-    invariant done.size == released and released <= count and done + rest.remaining(memory) == all
+  var done = walk.nothing_done(), released = 0
+  walk.each_slot(layout.shape.steps, 0, 0, source, none, edit done, (resource, at) => {
+    invariant done.size == released and released <= count
     invariant grows_by((old host).history(), host.history(), History {
       released: twin.references(done),
     })
 
-    for position in 0..stretch.run_count() {
-      invariant done.size == released
-        and released <= count
-        and done + stretch.slots_from(position, memory) + rest.remaining(memory) == all
-      invariant grows_by((old host).history(), host.history(), History {
-        released: twin.references(done),
-      })
-
-      run = stretch.run(position)
-      for i in 0..run.count {
-        invariant done.size == released and released <= count
-        invariant done
-            + run.slots_from(i, memory)
-            + stretch.slots_from(position + 1, memory)
-            + rest.remaining(memory)
-          == all
-        invariant grows_by((old host).history(), host.history(), History {
-          released: twin.references(done),
-        })
-
-        prove all[..released] == done
-        if released == count { return }
-        at = run.at + i * run.stride
-        release(run.resource, target.load_le64(at), edit host)
-        released += 1
-        proof walk.run_goes_on(run, i, memory)
-        spec done += [Slot { resource: run.resource, at }]
-      }
-    }
-  }
+    prove all[..released] == done
+    if released >= count { return false }
+    release(resource, target.load_le64(at), edit host)
+    released += 1
+    true
+  })
 }
 
 // Returns the handle that a copy is to hold.

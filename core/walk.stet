@@ -1,26 +1,79 @@
-// Goes through a plan's steps, and finds the runs of resources that a value's tags lead to.
+// Goes through a plan's steps, and finds the resources that a value's tags lead to.
 
 import ./flags { Flags }
 import ./layout { Resource }
 import ./memory { Memory, Slot }
 import ./plan { Action, Step }
 
-// `count` resources of one kind, which start at byte `at` and at `flag`, and are evenly spaced.
-internal data Run {
-  resource: Resource,
-  at: Int,
-  flag: Int,
-  count: Size,
-  stride: Size,
-  flag_stride: Size,
+// The slots that a walk has finished with. It's only for proofs, so it costs nothing.
+internal type Done = ProofOnly<List<Slot>>
+
+internal inline fn nothing_done() -> Done { proof_only([]) }
+
+// Calls `visit` with each initialized resource that the steps reach, and the byte where its handle
+// starts, in order, until it returns false. With no flags, everything is initialized.
+//
+// Each slot is added to `done` after its visit, so that an invariant in `visit` can refer to those
+// before it. This is inline so that each caller gets its own loops, with no call for a resource.
+internal inline fn each_slot<E>(
+  steps: [Step],
+  at: Size,
+  flag: Size,
+  bytes: [u8],
+  flags: read Flags?,
+  edit done: Done,
+  visit: fn(Resource, Int) -> Bool fails E,
+) fails E {
+  spec memory = Memory { bytes, flags }
+  spec all = plan.reached(steps, memory, at, flag)
+  proved require done.size == 0
+
+  var rest = Walk.new(steps, at, flag)
+  while rest.next(bytes, flags) is some(stretch) {
+    invariant done + rest.remaining(memory) == all
+
+    for position in 0..stretch.run_count() {
+      invariant done + stretch.slots_from(position, memory) + rest.remaining(memory) == all
+
+      run = stretch.run(position)
+      var slot_at = run.at, slot_flag = run.flag
+      for i in 0..run.count {
+        invariant slot_at == run.at + i * run.stride
+        invariant flags is none or slot_flag == run.flag + i * run.flag_stride
+        invariant done
+            + run.slots_from(i, memory)
+            + stretch.slots_from(position + 1, memory)
+            + rest.remaining(memory)
+          == all
+
+        proof run_goes_on(run, i, memory)
+        if is_set(flags, slot_flag) {
+          if not visit(run.resource, slot_at) { return }
+          done = proof_only(done + [Slot { resource: run.resource, at: slot_at }])
+        }
+
+        slot_at += run.stride
+
+        // Without the test, a copy would pay for this sum's guard, though it reads no flags.
+        if flags is not none { slot_flag += run.flag_stride }
+      }
+    }
+  }
 }
 
+inline fn is_set(flags: read Flags?, flag: Int) -> Bool {
+  if flags is some(marks) { marks.has(flag) } else { true }
+}
+
+// `count` resources of one kind, which start at byte `at` and at `flag`, and are evenly spaced.
+data Run { resource: Resource, at: Int, flag: Int, count: Size, stride: Size, flag_stride: Size }
+
 // Steps that follow one another and have no nested plans, and where they count from.
-internal type Stretch { steps: [Step], at: Int, flag: Int }
+type Stretch { steps: [Step], at: Int, flag: Int }
 
-internal inline fn Stretch.run_count(self) -> Size { @steps.size }
+inline fn Stretch.run_count(self) -> Size { @steps.size }
 
-internal inline fn Stretch.run(self, i: Int) -> Run {
+inline fn Stretch.run(self, i: Int) -> Run {
   claim every memory: Memory {
     @slots_from(i, memory) == result.slots_from(0, memory) + @slots_from(i + 1, memory)
   }
@@ -84,9 +137,9 @@ inline fn Frame.advance(edit self) -> (Int, Int) {
 
 // It keeps its own stack, so that layouts can nest to any depth. A nested plan that has only
 // resources is returned on the spot, so most layouts never allocate that stack.
-internal type Walk { frame: Frame, callers: List<Frame> }
+type Walk { frame: Frame, callers: List<Frame> }
 
-internal inline fn Walk.new(steps: [Step], at: Size, flag: Size) -> Walk {
+inline fn Walk.new(steps: [Step], at: Size, flag: Size) -> Walk {
   claim every memory: Memory {
     result.remaining(memory) == plan.reached(steps, memory, at, flag)
   }
@@ -95,7 +148,7 @@ internal inline fn Walk.new(steps: [Step], at: Size, flag: Size) -> Walk {
 }
 
 // Returns the next stretch, in the order of the bytes. With no flags, everything is initialized.
-internal inline fn Walk.next(edit self, bytes: [u8], flags: read Flags?) -> Stretch? {
+inline fn Walk.next(edit self, bytes: [u8], flags: read Flags?) -> Stretch? {
   spec memory = Memory { bytes, flags }
   claim (old self).remaining(memory)
     == if result is some(stretch) { stretch.slots_from(0, memory) + @remaining(memory) } else { [] }
@@ -148,7 +201,7 @@ inline fn nested_steps(
     :own(_) => panic("a resource has no nested plan")
     :nest(part) => part.shape.steps
     :switch(switch) => {
-      if flags is some(marks) and not marks.has(flag) { return [] }
+      if not is_set(flags, flag) { return [] }
       tag = bytes.load_le32(at)
       switch.cases[tag].steps
     }
@@ -158,7 +211,7 @@ inline fn nested_steps(
 // The claims above are written in terms of these.
 
 // The run's initialized resources, from the one at this position on.
-internal spec fn Run.slots_from(self, i: Int, memory: Memory) -> [Slot] {
+spec fn Run.slots_from(self, i: Int, memory: Memory) -> [Slot] {
   Action.own(@resource).repeated(
     @count - i,
     @stride,
@@ -170,12 +223,12 @@ internal spec fn Run.slots_from(self, i: Int, memory: Memory) -> [Slot] {
 }
 
 // The stretch's initialized resources, from the run at this position on.
-internal spec fn Stretch.slots_from(self, i: Int, memory: Memory) -> [Slot] {
+spec fn Stretch.slots_from(self, i: Int, memory: Memory) -> [Slot] {
   if 0 <= i <= @steps.size { plan.reached(@steps[i..], memory, @at, @flag) } else { [] }
 }
 
 // The initialized resources that are still to be found.
-internal spec fn Walk.remaining(self, memory: Memory) -> [Slot] {
+spec fn Walk.remaining(self, memory: Memory) -> [Slot] {
   @frame.remaining(memory) + remaining_in(@callers, memory)
 }
 
@@ -193,7 +246,7 @@ spec fn Frame.remaining(self, memory: Memory) -> [Slot] {
     + plan.reached(@steps[1..], memory, @at, @flag)
 }
 
-internal proof fn run_goes_on(run: Run, i: Int, memory: Memory) {
+proof fn run_goes_on(run: Run, i: Int, memory: Memory) {
   require i < run.count
   claim run.slots_from(i, memory)
     == if memory.is_set(run.flag + i * run.flag_stride) {
