@@ -1,10 +1,15 @@
 # cleanup_plans
 
-Copy, move and cleanup for an interpreter's records, whose types are only known at run time. You describe a type, and the package derives a compact plan for it: one bulk copy of the bytes, and a step for each run of owning fields. Each value tracks which of its parts are initialized, so its cleanup releases just what it still owns, even after partial moves. Your host supplies the resource operations on each call.
+This package copies, moves and cleans up an interpreter's records, whose types are only known at run time. A record can mix plain bytes with *resources*, such as owned buffers and counted handles. The package sees that each resource is released exactly once, even if some fields were moved away or a copy failed midway.
 
-**A cleanup only comes to work that returns or fails.** Work that's stopped by a limit on time or memory, or by any panic, releases nothing more, even inside `Value.scoped`. So its resources may leak, but none is released twice. To end a runaway script with no leak, give it [a budget of steps](#ending-a-runaway-script).
+You describe a type as a `Layout`, and the package derives a compact *plan* from it: one bulk copy of the bytes, and a step for each run of resources. A `Value` holds the data for a layout, and a `Place` names a part of it. You supply a `Host`, which the plan asks to clone, retain or release each resource.
 
-Add it with `stet add DIR local/cleanup_plans`, where DIR is this folder.
+A value tracks which of its parts are initialized. A part is *whole* if all of it is, *empty* if none of it is, and *partial* in between. A field that was moved away is empty, just like one that was never initialized. A *choice* holds at most one of its cases, and a part of any other case is *inactive*.
+
+**A value is only cleaned up if your work returns or fails.** Work that's stopped by a limit on time or memory, or by any panic, releases nothing more, even inside `Value.scoped`. So its resources may leak, but none is released twice. To end a runaway script with no leak, give it [a budget of steps](#ending-a-runaway-script).
+
+## A first program
+This program describes a pair of orders, and prints the plan for copying it. It then fills one order, copies it, moves a field out, assigns over what's left and cleans up.
 
 ```stet
 import local/cleanup_plans { Host, Layout, Value }
@@ -23,6 +28,7 @@ Heap is Host {
 fn main() {
   order = Layout.record([("id", Layout.plain(4)), ("customer", Layout.counted())])
   pair = Layout.array(order, 2)
+  Console.print(pair.copy_plan() else "A pair can't be copied.")
   var heap = Heap { count: 1 }
 
   // The value is cleaned up when the closure returns or fails, but not if it's stopped.
@@ -47,9 +53,35 @@ fn main() {
   heap.release(0, 42)  // That's the one that we took back.
 }
 ```
-That prints `2 references, and the pair is partial`, then `3 references, and the pair is whole`, and then `1 reference`. demo/main.stet goes on to buffers, choices and a copy that runs out of memory.
+
+To run it from this folder, use `stet run demo/readme.stet`. To run it in a project of your own, use these commands, where DIR is the full path of this folder:
+
+```sh
+stet new orders tool empty
+cd orders
+stet add DIR local/cleanup_plans
+# Replace src/main.stet with the program above.
+stet run
+```
+
+It prints this:
+
+```text
+copy 24 bytes
+at 4, 2 times, every 12: retain kind 0
+
+2 references, and the pair is partial
+3 references, and the pair is whole
+1 reference
+```
+
+The first two lines are the plan. It copies all 24 bytes at once, and then retains the handles at bytes 4 and 16. `stet run demo/main.stet` goes on to buffers, choices and a copy that runs out of memory.
+
+If your buffers will hold values of their own, read about [long lists](#long-lists) before you write your host, since the obvious host can overflow the stack.
 
 ## Layouts and places
+These functions of `Layout` describe a type.
+
 | Layout | Bytes | A copy calls | A cleanup calls |
 |-|-|-|-|
 | `plain(size)` | `size` | | |
@@ -61,14 +93,16 @@ That prints `2 references, and the pair is partial`, then `3 references, and the
 
 A resource is a u64 handle, and `kind` is a number of yours that's passed to the host with it. `copy_plan()`, `move_plan()` and `cleanup_plan()` list a layout's steps. If a description comes from untrusted input, look at its `size()` before you make a value of it, since running out of memory stops the program.
 
-`layout.place("rows.3.note.text")` finds a part by its fields, items and cases, and `place.part(name)` and `place.item(index)` go further in. A path is split at every dot, so use `part` for a name that may be empty or have a dot in it. Find a place once, and keep it.
+`layout.place("rows.3.note.text")` finds a part by its fields, items and cases, and `layout.place()` or an empty path gives the entire value. `place.part(name)` and `place.item(index)` go further in. A path is split at every dot, so use `part` for a name that may be empty or have a dot in it. Find a place once, and keep it.
 
 ## Values
+A call whose name ends in `_from` or `_with` works between two values, and one that ends in `_within` works between two places of one value.
+
 | Call | What it does |
 |-|-|
 | `Value.new(layout)`, `clean_up(host)` | Starts an empty value, and ends it. A program that forgets `clean_up` doesn't compile, and `Value.scoped` does both. |
-| `write(place, bytes)`, `read(place)` | Sets and gets plain bytes. |
-| `put_handle(place, handle)`, `take_handle(place)`, `handle(place)` | Gives the value a resource, takes one back, and looks at one. **A handle that's refused is still yours to release,** and the host is asked nothing. To get one from one place to another, use a move. |
+| `write(place, bytes)`, `read(place)` | Initializes or overwrites plain bytes, and gets them. |
+| `put_handle(place, handle)`, `take_handle(place)`, `handle(place)` | Gives an empty place a resource, takes one back, and looks at one. **A handle that's refused is still yours to release,** and the host is asked nothing. To get one from one place to another, use a move. |
 | `select(case)`, `selected(choice)` | Activates a case of an empty choice, and says which is active. |
 | `move_from(target, source, part)`, `move_within(target, part)` | Moves a whole part to an empty place. |
 | `copy_from(target, source, part, host)`, `copy_within(target, part, host)`, `clone(host)` | Copies a whole part to an empty place, or the whole value to a new one. If the host fails, it releases what it acquired, and passes on the host's failure. |
@@ -137,7 +171,9 @@ So copy the host in [demo/list_host.stet](demo/list_host.stet), and change its i
 - **It copies a list of up to 200 nodes,** counting the value that you copy. For a tree, that's the longest path. A longer one fails with the host's own `CopyError.too_long`, and the copy is undone like any other that fails. That length fits JavaScript's stack too, and a native program can raise `max_copy_length`.
 
 ## What's proved, and what's only tested
-These are proved, for every layout and every host:
+`stet prove --thorough` checks the claims, which start in core/value.stet, and `stet test --thorough --scripts` runs the tests. The prover calls some claims empty or not built for the hosts in demo/, bench/ and test/, which keep no history or never fail. It proves them in full for the host in proved.stet, which wraps any other.
+
+These rules are proved, for every layout and every host:
 - **Each resource is released exactly once,** unless you take it back or your work is stopped. That holds for any series of calls on two values, misuses and failed copies included. A value owns what's in its initialized, active fields. `clear` and `clean_up` release just that, in order, with the right operation, kind and handle, so a moved or inactive field is never released.
 - **A copy that succeeds** has cloned or retained each of its source's resources once, and owns what the host gave it. Its other bytes are the source's.
 - **A copy that fails** has released just what it had acquired, and only after its last clone or retain. Its source is unchanged, and its target is still empty.
@@ -157,14 +193,18 @@ The proofs stop here:
 - **Your host.** The proofs say what it's asked to do. It has to do that, and acquire nothing in an operation that fails. If you give a value one handle twice, it's released twice.
 - **Panics and limits.** All but the last rule are about calls that return or fail. It's only tested that a value's calls and the listings don't panic, and that no call loops forever. If a limit or any panic stops your work, the values in use are lost without a cleanup. That nothing is then released twice is only tested.
 
-These are only tested too: which `Refusal` a misuse gets, `Value.scoped`, `FakeHost`, the examples, that plans are compact, their listings (where each name reads back as itself), and that a call's time doesn't depend on the rest of its value. The compiler rejects a program that drops or duplicates a value, and test/misuse.sh tests that it does.
+These rules are only tested too:
+- Each misuse gets the right `Refusal`, and each kind of failure prints its message.
+- `Value.scoped` cleans up when its body returns or fails, and `FakeHost` panics when a resource is misused.
+- The examples release each resource exactly once, and the first program prints what this page shows.
+- Plans are compact, their listings match their layouts, and each listed name reads back as itself.
+- A call's time doesn't depend on the other fields and items of its value.
+- The compiler rejects a program that drops or duplicates a value.
 
-The tests also compare each host call and each part with a plain model (tests/model.tests), on random layouts, calls and failures. test/large.stet runs a million rows, 100,000 fields and 20,000 levels of nesting, and test/million_rows.stet swaps and assigns a million rows, one at a time and as one range. test/long_lists.stet frees a list of a million nodes, and tests/stopped.tests stops work at each call to its host. The code on this page is run from demo/readme.stet.
-
-To read the claims, start at core/value.stet, core/value_assign.stet, core/value_range.stet and core/value_swap.stet. core/lifetime.stet adds them up for a series of calls. Their terms are in core/value_rules.stet, and core/memory.stet defines what a value owns, from its description alone. `stet prove` calls some claims empty or not built for the demos', the benchmark's and the large runs' hosts, which keep no history or never fail. They're proved in full for the host in proved.stet, which wraps any other.
+The tests also compare each host call and each part with a plain model, on random layouts, calls and failures, and they stop work at each call to its host. The largest have a million rows, 100,000 fields, 20,000 levels of nesting and a list of a million nodes.
 
 ## Speed
-These are from bench/main.stet, whose host only counts. Its row has 68 bytes and three resources, one of them in a choice.
+These times are from bench/main.stet, whose host only counts. Its row has 68 bytes and three resources, one of them in a choice.
 
 | Work | About |
 |-|-|
@@ -176,6 +216,10 @@ These are from bench/main.stet, whose host only counts. Its row has 68 bytes and
 | Clone an array of a million rows and clean it up | 65 ms |
 | The same for a million counted handles | 4 ms |
 
-A value takes its layout's size, and at most one bit more for each plain field, resource and tag. A call also tests the tag of each choice that its place is inside. An assignment allocates its source's size while it runs, unless it's a move between two values. A swap allocates nothing.
+**Copying, swapping, clearing or changing the case of a choice takes time for its largest case,** even if that case is never used. Beside an unused case of three million rows, assigning a copy of a choice that held no bytes took 22 ms, and changing between two small cases and back took 75 µs.
+
+A call also tests the tag of each choice that its place is inside, so filling deeply nested choices takes quadratic time. 20,000 levels took about a second, and 100,000 took about a minute.
+
+A value takes its layout's size, and at most one bit more for each plain field, resource and tag. An assignment allocates its source's size while it runs, unless it's a move between two values. A swap allocates nothing.
 
 An assignment to a range allocates twice the range's size while it runs. For seven rows, it takes about a third longer than a call for each. For a million rows of 20 bytes, it takes about a third less.

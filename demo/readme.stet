@@ -16,6 +16,7 @@ Heap is Host {
 fn main() {
   order = Layout.record([("id", Layout.plain(4)), ("customer", Layout.counted())])
   pair = Layout.array(order, 2)
+  Console.print(pair.copy_plan() else "A pair can't be copied.")
   var heap = Heap { count: 1 }
 
   // The value is cleaned up when the closure returns or fails, but not if it's stopped.

@@ -15,11 +15,8 @@ test "the first example prints what README.md says" {
   var stdout = FakeStdout.new()
   code = with Console = edit stdout, Log = FakeLog.new() { main() }
   expect code == 0
-  expect stdout.out.utf8_lossy().lines() == [
-    "2 references, and the pair is partial",
-    "3 references, and the pair is whole",
-    "1 reference",
-  ]
+  shown = readme.utf8_lossy()
+  expect stdout.out.utf8_lossy() == (try shown.cut_text("```text\n").1).cut_text("```").0
 }
 
 // Runs `body` on a record whose buffers a and b hold 7 and 8, and returns the host's calls.
