@@ -17,15 +17,11 @@ None.
 11. Reading a listed name's escapes back gives exactly that name, so different names are never written alike.
 
 ## Other rules
-- The package keeps a value's bytes, packed, with no C alignment. Plans can't be run on the host's own memory.
+- The package keeps a value's bytes itself, so plans can't be run on the host's own memory.
 - A type is uncopyable even if its uncopyable field is in an inactive case, or in an array of no items. A copyable part of it can still be copied, or be assigned a copy.
-- Moved away and never initialized are one state, which is empty.
-- A host's failure is passed on unwrapped, even if it's a `Refusal`.
-- `place("a.b")` is always the b in a, even if a field is named "a.b", and `place("")` is the whole value.
 - A copy or a cleanup reaches resources in the order that they were described, and a failed copy releases them in that order too.
 - A copy transfers all of a part's bytes in one piece, including those that only an inactive case would use.
-- Layouts that were described in the same way, names and kinds included, are interchangeable. They're compared by SHA-256.
-- Only `write`, an assignment and a swap overwrite. A plain copy or move, `put_handle` and `select` need an empty place.
+- Layouts that were described in the same way, names and kinds included, are interchangeable.
 - An assignment may select a case of an empty choice too, and then releases nothing.
 - An assignment with several faults is refused for the first of these, as a copy is: an uncopyable source, different layouts, its source's place, its target's place. A swap checks the layouts, then its second place as if that were a move's source, and then its first.
 - An assignment to a range is refused first for a place that isn't an array, then for its range, and then in the same order as other assignments.
