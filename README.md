@@ -105,7 +105,7 @@ A call whose name ends in `_from` or `_with` works between two values, and one t
 | `put_handle(place, handle)`, `take_handle(place)`, `handle(place)` | Gives an empty place a resource, takes one back, and looks at one. **A handle that's refused is still yours to release,** and the host is asked nothing. To get one from one place to another, use a move. |
 | `select(case)`, `selected(choice)` | Activates a case of an empty choice, and says which is active. |
 | `move_from(target, source, part)`, `move_within(target, part)` | Moves a whole part to an empty place. |
-| `copy_from(target, source, part, host)`, `copy_within(target, part, host)`, `clone(host)` | Copies a whole part to an empty place, or the whole value to a new one. If the host fails, it releases what it acquired, and passes on the host's failure. |
+| `copy_from(target, source, part, host)`, `copy_within(target, part, host)`, `clone(host)` | Copies a whole part to an empty place, or a whole value to a new one. If the host fails, it releases what it acquired, and passes on the host's failure. |
 | `assign_copy_from(target, source, part, host)`, `assign_copy_within(target, part, host)` | Copies a whole part, and only then releases what the target still owned. If the host fails, it releases what it acquired, and passes on the host's failure with nothing changed. |
 | `assign_range_from(array, start, end, source, part, host)`, `assign_range_within(array, start, end, part, host)` | Gives each item from `start` up to, but not including, `end` its own copy of a whole part, and only then releases what those items still owned. If the host fails, it releases what it acquired, and passes on the host's failure with no item changed. |
 | `assign_move_from(target, source, part, host)`, `assign_move_within(target, part, host)` | Releases what the target still owned, and moves a whole part there. |
@@ -216,7 +216,7 @@ These times are from bench/main.stet, whose host only counts. Its row has 68 byt
 | Clone an array of a million rows and clean it up | 65 ms |
 | The same for a million counted handles | 4 ms |
 
-**Copying, swapping, clearing or changing the case of a choice takes time for its largest case,** even if that case is never used. Beside an unused case of three million rows, assigning a copy of a choice that held no bytes took 22 ms, and changing between two small cases and back took 75 µs.
+**Copying, swapping, clearing or changing the case of a choice takes time for its largest case,** even if that case is never used. Beside an unused case of three million rows, assigning a copy of a choice that held no bytes took 22 ms, and two assignments between small cases took 75 µs.
 
 A call also tests the tag of each choice that its place is inside, so filling deeply nested choices takes quadratic time. 20,000 levels took about a second, and 100,000 took about a minute.
 
