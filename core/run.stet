@@ -29,7 +29,6 @@ internal fn clean_up<H: Host>(
   }
 
   proof if plan.has_no_collision(layout) { plan.plan_is_right(layout, memory, at, flag) }
-  spec all = plan.reached(layout.shape.steps, memory, at, flag)
   var done = walk.nothing_done()
   walk.each_slot(layout.shape.steps, at, flag, bytes, flags, edit done, (resource, slot_at) => {
     invariant grows_by((old host).history(), host.history(), History {
@@ -164,7 +163,7 @@ fn undo<H: Host>(layout: Layout, source: [u8], target: [u8], count: Int, edit ho
     })
 
     prove all[..released] == done
-    if released >= count { return false }
+    if released >= count { return false }  // With `==`, the sum below would need a guard.
     release(resource, target.load_le64(at), edit host)
     released += 1
     true
